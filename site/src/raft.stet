@@ -1,0 +1,116 @@
+// How bubbles float, cling, age and pop.
+import ./egg { Egg }
+import ./nest { Nest }
+import ./shelter { Shelter }
+import ./space { Point, mm, second, tank_width }
+import ./traits { BubbleSize }
+
+pub table Cause | label: Str {
+  age           | "Old age"
+  current       | "The current"
+  drip          | "Drips"
+  stale_water   | "Stale water"
+}
+
+pub data Pop { at: Point, cause: Cause }
+
+const rising_speed = 70 * mm / second
+const natural_wear = 100
+
+// Says that the only thing to have happened to the eggs is that some fell out of the nest.
+pub spec fn only_dropped(before: [Egg], after: [Egg]) -> Bool {
+  after.size == before.size and every i, egg in before {
+    after[i] == egg or (egg.place is :in_nest(_) and after[i].place is :sinking(_))
+  }
+}
+
+// Moves every bubble for one tick.
+pub fn float(edit nest: Nest, shelter: Shelter) {
+  claim nest.eggs == old nest.eggs
+
+  radius = nest.size.radius
+  centers = nest.bubbles.map((_, bubble) => bubble.at)
+  for i, id in nest.bubbles.keys() {
+    at = centers[i]
+    (pull, neighbors) = cling(at, centers, radius)
+    carry = if shelter.is_covered(at.x) { 0 } else { drift(at, nest.size, neighbors, shelter) }
+    x = (at.x + pull.x + carry).clamp(radius, tank_width - radius)
+    nest.move_bubble(id, Point { x, y: at.y + pull.y - lift(at, radius, shelter) })
+  }
+}
+
+// Bubbles that overlap push apart, and those that nearly touch draw together. Returns the sum of
+// those moves for one bubble, and how many others it clings to.
+fn cling(at: Point, centers: [Point], radius: Int) -> (Point, Int) {
+  range = 3 * radius
+  var pull = Point {}, neighbors = 0
+  for other in centers {
+    (across, down) = (other.x - at.x, other.y - at.y)
+    if across > range or across < -range { continue }
+    distance = at.distance_to(other)
+    if distance == 0 or distance > range { continue }
+
+    gap = distance - 2 * radius
+    step = if gap < 0 { gap / 5 } else { gap / 60 }
+    pull = pull.moved(step * across / distance, step * down / distance)
+    neighbors += 1
+  }
+
+  (pull, neighbors)
+}
+
+fn drift(at: Point, size: BubbleSize, neighbors: Int, shelter: Shelter) -> Int {
+  shelter.current_at(at.x) * size.drag / (7 * (2 + neighbors))
+}
+
+// A bubble settles at the surface, or just beneath a leaf.
+fn lift(at: Point, radius: Int, shelter: Shelter) -> Int {
+  level = if shelter.is_covered(at.x) { radius + 12 * mm } else { 0 }
+  ((at.y - level) / 70).clamp(-rising_speed, rising_speed)
+}
+
+// Returns how much film a bubble at x loses in a tick, and what takes the most of it. `staleness`
+// is a percentage.
+pub fn wear_at(x: Int, size: BubbleSize, shelter: Shelter, staleness: Int) -> (Int, Cause) {
+  by_current = shelter.current_at(x) * size.drag * 2
+  by_water = max(staleness - 40, 0) * 8
+  total = natural_wear + by_current + by_water
+  cause: Cause = if max(by_current, by_water) <= natural_wear {
+    :age
+  } else if by_current > by_water {
+    :current
+  } else {
+    :stale_water
+  }
+
+  (if shelter.is_steeped(x) { total * 2 / 3 } else { total }, cause)
+}
+
+// Ages every bubble by a tick, and returns those that popped.
+pub fn age(edit nest: Nest, shelter: Shelter, staleness: Int) -> List<Pop> {
+  claim only_dropped(old nest.eggs, nest.eggs)
+
+  var pops = List<Pop>()
+  for (id, at) in nest.bubbles.map((id, bubble) => (id, bubble.at)) {
+    (amount, cause) = wear_at(at.x, nest.size, shelter, staleness)
+    if nest.wear(id, amount) { pops.push(Pop { at, cause }) }
+  }
+
+  pops
+}
+
+// Lands a drip from the lid at x, and returns the bubbles that it burst.
+pub fn splash(edit nest: Nest, shelter: Shelter, x: Int) -> List<Pop> {
+  claim only_dropped(old nest.eggs, nest.eggs)
+
+  var pops = List<Pop>()
+  if shelter.is_roofed(x) { return pops }
+  for id, bubble in copy nest.bubbles {
+    is_hit = (bubble.at.x - x).abs() <= nest.size.radius + nest.size.splash
+    if is_hit and not shelter.is_roofed(bubble.at.x) and nest.wear(id, bubble.film) {
+      pops.push(Pop { at: bubble.at, cause: :drip })
+    }
+  }
+
+  pops
+}
