@@ -21,7 +21,7 @@ pub type Father {
 }
   claim 0 <= @at.x <= tank_width and 0 <= @at.y <= tank_depth
   // He never runs out of air, because he always has enough to reach the surface.
-  claim @air > 0 and @air * climbing_speed > @at.y
+  claim 0 < @air <= full_breath and @air * climbing_speed > @at.y
 
 pub fn Father.new() -> Father { Father { at: Point { x: 420 * mm, y: 150 * mm } } }
 
