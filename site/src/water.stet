@@ -1,0 +1,58 @@
+// The water's freshness, and the food that floats in it.
+import ./shelter { Flow }
+import ./space { Point, mm, second, tank_depth, tank_width }
+
+const flakes_in_a_pinch = 5
+const most_flakes = 15
+const floating_time = 9 * second
+const flake_speed = 22 * mm / second
+
+// Staleness changes slowly, so it's kept in thousandths of a percent.
+const percent = 1000
+
+pub data Flake { at: Point, age: Int }
+
+pub type Water { foulness: Int = 20 * percent, pub readonly flakes: List<Flake> = [] }
+  claim 0 <= @foulness <= 100 * percent
+
+pub fn Water.new() -> Water { Water {} }
+
+// Returns a percentage.
+pub fn Water.staleness(self) -> Int { @foulness / percent }
+
+pub fn Water.is_stale(self) -> Bool { @staleness() > 50 }
+
+table settled_staleness(flow: Flow) -> Int {
+  :off    => 100
+  :gentle => 55
+  :steady => 30
+  :strong => 0
+}
+
+pub fn Water.can_feed(self) -> Bool { @flakes.size + flakes_in_a_pinch <= most_flakes }
+
+// Scatters a pinch of flakes around x. They differ in age so that they don't all sink together.
+pub fn Water.feed(edit self, x: Int) {
+  if not @can_feed() { return }
+  for i in 0..flakes_in_a_pinch {
+    at = Point { x: (x + (i - 2) * 22 * mm).clamp(0, tank_width) }
+    @flakes.push(Flake { at, age: i * 3 % flakes_in_a_pinch * second })
+  }
+}
+
+pub fn Water.remove_flake(edit self, index: Int) { _ = @flakes.remove(index) }
+
+// Lets a tick pass. A flake that reaches the bottom rots there.
+pub fn Water.tick(edit self, flow: Flow) {
+  for edit flake in @flakes {
+    flake.age += 1
+    if flake.age > floating_time { flake.at.y += flake_speed }
+  }
+
+  rot = @flakes.count(flake => flake.at.y >= tank_depth) * 6 * percent
+  @flakes.retain(flake => flake.at.y < tank_depth)
+
+  most_change = percent * 3 / 2 / second
+  settling = (settled_staleness(flow) * percent - @foulness).clamp(-most_change, most_change / 2)
+  @foulness = (@foulness + settling + rot).clamp(0, 100 * percent)
+}
