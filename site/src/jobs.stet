@@ -1,0 +1,89 @@
+// How the father decides what to do next.
+import ./father { Father }
+import ./nest { Nest, mouthful }
+import ./space { Point, mm, second, tank_depth }
+import ./water { Flake }
+
+pub table Job | label: Str        | doing: Str {
+  breathe     | "Breathe"         | "Going up for air"
+  catch_egg   | "Catch an egg"    | "Catching a falling egg"
+  rescue_egg  | "Search the sand" | "Saving an egg from the sand"
+  tuck_egg    | "Tuck eggs in"    | "Tucking eggs into the raft"
+  mend        | "Blow bubbles"    | "Blowing bubbles"
+  eat         | "Eat"             | "Eating"
+  watch       | "Keep watch"      | "Keeping watch"
+}
+
+// A job in one place. `subject` is the egg's or the flake's position in its list, or the bubble's
+// id.
+pub data Errand { job: Job, at: Point, urgency: Int = 0, subject: Int = 0 }
+
+// Each centimeter that he'd have to swim takes a point off an errand's urgency.
+pub fn Errand.appeal(self, from: Point) -> Int { @urgency * 10 * mm - from.distance_to(@at) }
+
+// Picks his next errand. With nothing to do, he keeps watch from `post`.
+pub fn choose(father: Father, errands: [Errand], post: Point) -> Errand {
+  claim if father.needs_air() { result.job == :breathe }
+  claim if not father.needs_air() and not errands.is_empty() {
+    errands.has(result)
+      and every other in errands { other.appeal(father.at) <= result.appeal(father.at) }
+  }
+
+  // However urgency and distance are weighed, he never passes over an errand that wins on both.
+  claim father.needs_air() or not any other in errands {
+    other.urgency > result.urgency
+      and father.at.distance_to(other.at) < father.at.distance_to(result.at)
+  }
+
+  if father.needs_air() {
+    return Errand { job: :breathe, at: Point { x: father.at.x } }
+  }
+
+  errands.max_by(errand => errand.appeal(father.at)) else Errand { job: :watch, at: post }
+}
+
+// Lists all that he could do now, apart from breathing. `spot` is where he means to build next.
+pub fn errands(father: Father, nest: Nest, flakes: [Flake], spot: Int) -> List<Errand> {
+  retrievals(nest) + tuckings(nest) + repairs(nest, spot) + meals(father, flakes)
+}
+
+// A loose egg grows more urgent as it falls, and as its time on the bottom runs out.
+fn retrievals(nest: Nest) -> List<Errand> {
+  var found = List<Errand>()
+  if nest.carried() == mouthful { return found }
+  for subject, egg in nest.eggs {
+    at = egg.loose_at() else continue
+    if egg.place is :on_bottom(_, ticks_left) {
+      found.push(Errand { job: :rescue_egg, at, urgency: 88 - ticks_left / second, subject })
+    } else {
+      found.push(Errand { job: :catch_egg, at, urgency: 65 + 15 * at.y / tank_depth, subject })
+    }
+  }
+
+  found
+}
+
+fn tuckings(nest: Nest) -> List<Errand> {
+  carried = nest.carried()
+  if carried == 0 { return [] }
+  nest.bubbles.filter((id, _) => nest.has_room_in(id)).map((subject, bubble) => {
+    Errand { job: :tuck_egg, at: bubble.at, urgency: 50 + 5 * carried, subject }
+  })
+}
+
+// Nothing but air matters more than a bubble for an egg that has nowhere to go.
+fn repairs(nest: Nest, spot: Int) -> List<Errand> {
+  missing = nest.size.raft - nest.bubbles.size
+  if missing <= 0 { return [] }
+  is_stuck = nest.carried() > 0 and not nest.bubbles.any((id, _) => nest.has_room_in(id))
+  urgency = if is_stuck { 100 } else { 20 + 40 * missing / nest.size.raft }
+  [Errand { job: :mend, at: Point { x: spot, y: 50 * mm }, urgency }]
+}
+
+fn meals(father: Father, flakes: [Flake]) -> List<Errand> {
+  hunger = 100 - father.belly_percent()
+  if hunger < 10 { return [] }
+  List.filled_by(flakes.size, subject => {
+    Errand { job: :eat, at: flakes[subject].at, urgency: 45 + hunger / 2, subject }
+  })
+}
