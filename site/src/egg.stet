@@ -2,7 +2,7 @@
 import ./space { Point, mm, second, tank_depth, tank_width }
 
 pub const incubation = 60 * second
-pub const sinking_speed = 54 * mm / second
+pub const sinking_speed = 42 * mm / second
 
 // An egg is always in exactly one of these five places. On the bottom it can be saved until its
 // `ticks_left` run out, and after that it stays there.

@@ -3,7 +3,7 @@ import ./shelter { Shelter }
 import ./space { Point, mm, second, tank_depth, tank_width }
 
 const full_breath = 24 * second
-const full_belly = 75 * second
+const full_belly = 60 * second
 
 // He turns for the surface while he has this much more air than the climb will take.
 const spare_air = 3 * second
@@ -34,7 +34,7 @@ pub fn Father.belly_percent(self) -> Int { @belly * 100 / full_belly }
 pub fn Father.is_hungry(self) -> Bool { @belly_percent() < 30 }
 
 // A hungry father swims more slowly and blows thinner bubbles. This is a percentage of his best.
-pub fn Father.vigor(self) -> Int { min(55 + @belly_percent() * 3 / 2, 100) }
+pub fn Father.vigor(self) -> Int { min(40 + @belly_percent() * 2, 100) }
 
 pub fn Father.is_ready(self) -> Bool { @pause == 0 }
 

@@ -37,7 +37,7 @@ test "a breath lasts half as long in the stalest water" {
 
 test "hunger weakens him, and two flakes restore him" {
   var father = Father { ..Father(), belly: 0 }
-  expect father.is_hungry() and father.vigor() == 55
+  expect father.is_hungry() and father.vigor() == 40
   for _ in 0..2 { father.eat_flake() }
   expect not father.is_hungry() and father.vigor() == 100
 }

@@ -53,6 +53,6 @@ test "he ignores food when he's full" {
   flakes = [Flake { at: start, age: 0 }]
   var fish = Father()
   expect meals(fish, flakes) == []
-  for _ in 0..15 * second { fish.swim_toward(start) }
+  for _ in 0..12 * second { fish.swim_toward(start) }
   expect meals(fish, flakes).map(meal => meal.urgency) == [55]
 }

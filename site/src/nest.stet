@@ -28,9 +28,9 @@ pub fn Nest.new(size: BubbleSize) -> Nest { Nest { size } }
 
 pub fn Nest.carried(self) -> Int { @eggs.count(egg => egg.place == :in_mouth) }
 
-pub fn Nest.has_room_in(self, id: Int) -> Bool {
-  @eggs.count(egg => egg.place == :in_nest(id)) < @size.holds
-}
+pub fn Nest.held_by(self, id: Int) -> Int { @eggs.count(egg => egg.place == :in_nest(id)) }
+
+pub fn Nest.has_room_in(self, id: Int) -> Bool { @held_by(id) < @size.holds }
 
 pub fn Nest.add_bubble(edit self, bubble: Bubble) {
   claim @eggs == old @eggs
@@ -45,30 +45,31 @@ pub fn Nest.move_bubble(edit self, id: Int, to: Point) {
   if edit @bubbles.get(id) is some(bubble) { bubble.at = to }
 }
 
-// Wears a bubble's film, and returns true if that pops it.
-pub fn Nest.wear(edit self, id: Int, amount: Int) -> Bool {
+// Wears a bubble's film. If that pops it, this returns the number of eggs that it dropped.
+pub fn Nest.wear(edit self, id: Int, amount: Int) -> Int? {
   // The eggs of a popped bubble sink from where it was, and no others are touched.
   claim @eggs.size == old @eggs.size
   claim every i, egg in old @eggs {
-    if result and egg.place == :in_nest(id) {
+    if result is not none and egg.place == :in_nest(id) {
       @eggs[i] == Egg { ..egg, place: :sinking((old @bubbles)[id].at) }
     } else {
       @eggs[i] == egg
     }
   }
 
-  bubble = @bubbles.get(id) else return false
+  bubble = @bubbles.get(id) else return none
   if bubble.film > amount {
     @bubbles[id].film -= amount
-    return false
+    return none
   }
 
+  dropped = @held_by(id)
   for edit egg in @eggs {
     if egg.place == :in_nest(id) { egg.place = :sinking(bubble.at) }
   }
 
   @bubbles.swap_remove(id)
-  true
+  dropped
 }
 
 // A new egg has no bubble yet, so it starts out sinking.

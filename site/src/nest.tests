@@ -18,8 +18,8 @@ fn pass(edit nest: Nest, ticks: Int) {
 test "a popped bubble drops its own eggs and no others" {
   var nest = nest_with(3)
   for i, id in [0, 1, 0] { expect nest.pick_up(i, here) and nest.tuck(id, here) }
-  expect not nest.wear(0, 9)
-  expect nest.wear(0, 1)
+  expect nest.wear(0, 9) is none
+  expect nest.wear(0, 1) == 2
   expect nest.eggs.map(egg => egg.place) == [:sinking(here), :in_nest(1), :sinking(here)]
 }
 

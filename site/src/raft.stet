@@ -12,7 +12,7 @@ pub table Cause | label: Str {
   stale_water   | "Stale water"
 }
 
-pub data Pop { at: Point, cause: Cause }
+pub data Pop { at: Point, cause: Cause, eggs: Int }
 
 const rising_speed = 70 * mm / second
 const natural_wear = 100
@@ -91,9 +91,9 @@ pub fn age(edit nest: Nest, shelter: Shelter, staleness: Int) -> List<Pop> {
   claim only_dropped(old nest.eggs, nest.eggs)
 
   var pops = List<Pop>()
-  for (id, at) in nest.bubbles.map((id, bubble) => (id, bubble.at)) {
-    (amount, cause) = wear_at(at.x, nest.size, shelter, staleness)
-    if nest.wear(id, amount) { pops.push(Pop { at, cause }) }
+  for id, bubble in copy nest.bubbles {
+    (amount, cause) = wear_at(bubble.at.x, nest.size, shelter, staleness)
+    if nest.wear(id, amount) is some(eggs) { pops.push(Pop { at: bubble.at, cause, eggs }) }
   }
 
   pops
@@ -107,8 +107,9 @@ pub fn splash(edit nest: Nest, shelter: Shelter, x: Int) -> List<Pop> {
   if shelter.is_roofed(x) { return pops }
   for id, bubble in copy nest.bubbles {
     is_hit = (bubble.at.x - x).abs() <= nest.size.radius + nest.size.splash
-    if is_hit and not shelter.is_roofed(bubble.at.x) and nest.wear(id, bubble.film) {
-      pops.push(Pop { at: bubble.at, cause: :drip })
+    if not is_hit or shelter.is_roofed(bubble.at.x) { continue }
+    if nest.wear(id, bubble.film) is some(eggs) {
+      pops.push(Pop { at: bubble.at, cause: :drip, eggs })
     }
   }
 

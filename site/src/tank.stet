@@ -1,0 +1,187 @@
+// One father and one brood, from his first bubble to the last egg.
+import random { Rng }
+import ./drips { Drip }
+import ./egg { Egg }
+import ./father { Father, climbing_speed }
+import ./jobs { Errand }
+import ./nest { Bubble, Nest, fresh_film, is_caught }
+import ./raft { Cause, Pop, only_dropped }
+import ./shelter { Shelter }
+import ./space { Point, mm, second, tank_width }
+import ./traits { Traits }
+import ./water { Water }
+
+pub const clutch = 30
+const eggs_in_a_batch = 6
+const time_between_batches = 4 * second
+
+pub type Stage = building | spawning | guarding | finished
+
+// Something that has just happened, which is kept for a moment so that it can be drawn.
+pub type Disturbance = pop | splash | gulp
+pub data Ripple { kind: Disturbance, at: Point, time: Int }
+
+pub type Tank {
+  pub readonly traits: Traits,
+  pub readonly nest: Nest,
+  pub readonly father: Father = Father(),
+  pub readonly errand: Errand = Errand { job: :watch, at: Point {} },
+  pub readonly water: Water = Water(),
+  pub readonly drips: List<Drip> = [],
+  pub readonly ripples: List<Ripple> = [],
+  pub readonly time: Int = 0,
+  // How many eggs have fallen from the nest, for each cause.
+  pub readonly falls: Map<Cause, Int> = Map(),
+  courted_at: Int? = none,
+  next_spot: Int,
+  rng: Rng,
+}
+
+pub fn Tank.new(traits: Traits, seed: Int) -> Tank {
+  var rng = random.new(seed)
+  next_spot = traits.pick_spot(edit rng)
+  Tank { traits, nest: Nest(traits.size), next_spot, rng }
+}
+
+pub fn Tank.stage(self) -> Stage {
+  if @courted_at is none { return :building }
+  if @nest.eggs.size < clutch { return :spawning }
+  if @nest.eggs.all(egg => egg.is_hatched() or egg.is_lost()) { :finished } else { :guarding }
+}
+
+// The female wants to see half a raft.
+pub fn Tank.can_court(self) -> Bool {
+  @courted_at is none and @nest.bubbles.size * 2 >= @traits.size.raft
+}
+
+pub fn Tank.court(edit self) {
+  if @can_court() { @courted_at = @time }
+}
+
+pub fn Tank.time_since_courting(self) -> Int? { @courted_at.map(start => @time - start) }
+
+pub fn Tank.feed(edit self, shelter: Shelter) {
+  @water.feed(shelter.open_water_near(tank_width / 2))
+}
+
+// Lists all that he could do now, apart from breathing.
+pub fn Tank.errands(self) -> List<Errand> {
+  jobs.errands(@father, @nest, @water.flakes, @next_spot)
+}
+
+pub fn Tank.tick(edit self, shelter: Shelter) {
+  // No egg vanishes, and none stays up or comes back up unless he reaches it.
+  claim @nest.eggs.size >= old @nest.eggs.size
+  claim every i, egg in old @nest.eggs { may_become(egg, @nest.eggs[i], old @father.at) }
+
+  // When he needs air he goes up for it, whatever else is happening.
+  claim if old @father.needs_air() {
+    @errand.job == :breathe and @father.at.y == max(old @father.at.y - climbing_speed, 0)
+  }
+
+  @time += 1
+  @ripples.retain(ripple => @time - ripple.time < second)
+  @move_father(shelter)
+  @nest.age_eggs(shelter.flow.strength / 3)
+  @weather_raft(shelter)
+  @water.tick(shelter.flow)
+  @spawn()
+}
+
+spec fn may_become(before: Egg, after: Egg, mouth: Point) -> Bool {
+  is_caught(before, after, mouth) or match before.place {
+    :in_nest(_) => after.place == before.place or after.place is :sinking(_) | :hatched(_, _)
+    :in_mouth => after.place is not :on_bottom(_, _)
+    :sinking(from) =>
+      after.place is :on_bottom(_, _) or (after.place is :sinking(to) and to.y > from.y)
+    :on_bottom(_, _) => if before.is_lost() {
+      after.is_lost()
+    } else {
+      after.place is :on_bottom(_, _)
+    }
+    :hatched(_, _) => after.is_hatched()
+  }
+}
+
+fn Tank.move_father(edit self, shelter: Shelter) {
+  @errand = jobs.choose(@father, @errands(), @post())
+  if @errand.job == :breathe {
+    @father.go_up_for_air(shelter, @water.staleness())
+    if not @father.needs_air() { @stir(:gulp, @father.at) }
+  } else if @father.is_ready() and @father.at.reaches(@errand.at) {
+    @work()
+  } else {
+    @father.swim_toward(@errand.at)
+  }
+}
+
+// He keeps watch by cruising back and forth under his raft.
+fn Tank.post(self) -> Point {
+  lap = 12 * second
+  swing = (@time % lap - lap / 2).abs() - lap / 4
+  Point { x: @traits.site.x + swing * mm / 2, y: 105 * mm }
+}
+
+fn Tank.work(edit self) {
+  proved require not @father.needs_air()
+
+  (subject, mouth) = (@errand.subject, @father.at)
+  match @errand.job {
+    :catch_egg | :rescue_egg => if @nest.pick_up(subject, mouth) { @father.pause_for(second / 5) }
+    :tuck_egg => if @nest.tuck(subject, mouth) { @father.pause_for(second / 4) }
+    :mend => @blow()
+    :eat => {
+      @water.remove_flake(subject)
+      @father.eat_flake()
+    }
+    :breathe | :watch => @father.swim_toward(@errand.at)
+  }
+}
+
+// Each bubble's film is a little different, so that a puff doesn't all pop at once.
+fn Tank.blow(edit self) {
+  proved require not @father.needs_air()
+  claim @nest.eggs == old @nest.eggs
+
+  @father.puff()
+  @next_spot = @traits.pick_spot(edit @rng)
+  for _ in 0..@traits.size.puff {
+    at = @father.at.moved(@rng.between(-6 * mm, 6 * mm), -@rng.between(0, 8 * mm))
+    film = fresh_film * @father.vigor() * @rng.between(75, 125) / 10_000
+    @nest.add_bubble(Bubble { at, film })
+  }
+}
+
+fn Tank.weather_raft(edit self, shelter: Shelter) {
+  claim only_dropped(old @nest.eggs, @nest.eggs)
+
+  raft.float(edit @nest, shelter)
+  var pops = raft.age(edit @nest, shelter, @water.staleness())
+  for x in drips.tick(edit @drips, edit @rng) {
+    pops.append(raft.splash(edit @nest, shelter, x))
+    @stir(:splash, Point { x })
+  }
+
+  for pop in pops { @record(pop) }
+}
+
+fn Tank.record(edit self, pop: Pop) {
+  @stir(:pop, pop.at)
+  if pop.eggs > 0 { @falls.get_or_insert(pop.cause, 0) += pop.eggs }
+}
+
+fn Tank.stir(edit self, kind: Disturbance, at: Point) {
+  @ripples.push(Ripple { kind, at, time: @time })
+}
+
+pub fn Tank.spawning_place(self) -> Point { Point { x: @traits.site.x, y: 135 * mm } }
+
+// She takes as long as the gap between two batches to arrive, and lays each batch an egg at a time.
+fn Tank.spawn(edit self) {
+  elapsed = @time_since_courting() else return
+  laid = @nest.eggs.size
+  due = (1 + laid / eggs_in_a_batch) * time_between_batches + laid % eggs_in_a_batch * second / 10
+  if laid < clutch and elapsed >= due {
+    @nest.lay(@spawning_place().moved(@rng.between(-16 * mm, 16 * mm), 0))
+  }
+}

@@ -1,0 +1,85 @@
+import ./helpers { shelter_of }
+import ./shelter { Flow, Plant }
+import ./traits { BubbleSize, Shape, Site }
+
+const fine_mound = Traits { size: :fine, site: :middle, shape: :mound }
+const huge_twins = Traits { size: :huge, site: :middle, shape: :twins }
+
+fn courted(inherited: Traits, seed: Int) -> Tank {
+  var tank = Tank(inherited, seed)
+  while not tank.can_court() { tank.tick(shelter_of(:off, [])) }
+  tank.court()
+  tank
+}
+
+// Plays a whole brood. A keeper who feeds does so whenever he's hungry and there's no food.
+fn raised(inherited: Traits, arranged: Shelter, seed: Int, feeds: Bool) -> Tank {
+  var tank = courted(inherited, seed)
+  while tank.stage() != :finished and tank.time < 600 * second {
+    if feeds and tank.father.is_hungry() and tank.water.flakes.is_empty() { tank.feed(arranged) }
+    tank.tick(arranged)
+  }
+
+  tank
+}
+
+fn average_hatch(inherited: Traits, arranged: Shelter, feeds: Bool = true) -> Int {
+  [1, 2, 3].sum(seed => raised(inherited, arranged, seed, feeds).nest.census().hatched) / 3
+}
+
+test "the female won't come until there's half a raft" {
+  var tank = Tank(huge_twins, 1)
+  tank.court()
+  expect tank.stage() == :building
+  expect courted(huge_twins, 1).nest.bubbles.size == 10
+}
+
+test "she lays five batches of six, however often she's invited" {
+  var tank = courted(huge_twins, 1), laid = List<Int>()
+  for _ in 0..2 * second { tank.tick(Shelter()) }
+  for _ in 0..7 {
+    laid.push(tank.nest.eggs.size)
+    tank.court()
+    for _ in 0..4 * second { tank.tick(Shelter()) }
+  }
+
+  expect laid == [0, 6, 12, 18, 24, 30, 30] and tank.stage() == :guarding
+}
+
+test "fine bubbles need calm water, and huge ones need a roof" {
+  set_time_limit(120s)
+  calm = shelter_of(:steady, [(:frogbit, 370), (:frogbit, 395), (:almond, 490)])
+  roof = shelter_of(:steady, [(:lily, 375), (:lily, 605), (:almond, 490)])
+  expect average_hatch(fine_mound, calm) >= average_hatch(fine_mound, roof) + 10
+  expect average_hatch(huge_twins, roof) >= average_hatch(huge_twins, calm) + 10
+}
+
+test "a father who is never fed raises fewer" {
+  roof = shelter_of(:steady, [(:lily, 375), (:lily, 605), (:almond, 490)])
+  expect average_hatch(huge_twins, roof) >= average_hatch(huge_twins, roof, feeds: false) + 5
+}
+
+test "every fall from the nest is put down to a cause" {
+  var tank = courted(huge_twins, 1), seen = 0
+  for _ in 0..60 * second {
+    before = copy tank.nest.eggs
+    tank.tick(Shelter())
+    for i, was in before {
+      if was.place is not :sinking(_) and tank.nest.eggs[i].place is :sinking(_) { seen += 1 }
+    }
+  }
+
+  expect tank.falls.values().sum() == seen
+  expect tank.falls[:drip] > seen / 2
+}
+
+test "every kind of father sees a brood to its end, under a keeper who acts at random" {
+  set_time_limit(180s)
+  inherited = Traits { size: each(BubbleSize.all), site: each(Site.all), shape: each(Shape.all) }
+  seed = Int(inherited.size) * 9 + Int(inherited.site) * 3 + Int(inherited.shape)
+  var rng = random.new(seed)
+  leaves = List.filled_by(rng.below(4), _ => (Plant.all[rng.below(3)], rng.below(900)))
+  tank = raised(inherited, shelter_of(Flow.all[rng.below(4)], leaves), seed, rng.chance(0.5))
+  expect tank.stage() == :finished
+  expect tank.nest.bubbles.all((_, bubble) => bubble.at.y.abs() < 100 * mm)
+}
