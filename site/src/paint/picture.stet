@@ -1,0 +1,20 @@
+// Draws the whole tank, from the back to the front.
+import browser
+import ../tank { Tank }
+import ./bubbles
+import ./pen { Pen, air_height, seconds, width }
+import ./scenery
+
+pub fn draw(pen: Pen, tank: Tank) {
+  zoom = F64(pen.canvas.width) / width
+  pen.set_transform(zoom, 0, 0, zoom, 0, air_height * zoom)
+  pen.line_cap = :round
+  time = seconds(tank.time)
+
+  scenery.draw_backdrop(pen, time)
+  scenery.draw_surface(pen, time)
+  bubbles.draw_raft(pen, tank.nest)
+  for ripple in tank.ripples { bubbles.draw_ripple(pen, ripple, tank.time) }
+  for drip in tank.drips { bubbles.draw_drip(pen, drip) }
+  scenery.draw_lid(pen)
+}
