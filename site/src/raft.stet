@@ -17,6 +17,9 @@ pub data Pop { at: Point, cause: Cause, eggs: Int }
 const rising_speed = 70 * mm / second
 const natural_wear = 100
 
+// He couldn't reach a bubble that was piled higher than this above the water.
+const greatest_height = 11 * mm
+
 // Says that the only thing to have happened to the eggs is that some fell out of the nest.
 pub spec fn only_dropped(before: [Egg], after: [Egg]) -> Bool {
   after.size == before.size and every i, egg in before {
@@ -35,7 +38,8 @@ pub fn float(edit nest: Nest, shelter: Shelter) {
     (pull, neighbors) = cling(at, centers, radius)
     carry = if shelter.is_covered(at.x) { 0 } else { drift(at, nest.size, neighbors, shelter) }
     x = (at.x + pull.x + carry).clamp(radius, tank_width - radius)
-    nest.move_bubble(id, Point { x, y: at.y + pull.y - lift(at, radius, shelter) })
+    y = max(at.y + pull.y - lift(at, radius, shelter), -greatest_height)
+    nest.move_bubble(id, Point { x, y })
   }
 }
 
@@ -66,7 +70,8 @@ fn drift(at: Point, size: BubbleSize, neighbors: Int, shelter: Shelter) -> Int {
 // A bubble settles at the surface, or just beneath a leaf.
 fn lift(at: Point, radius: Int, shelter: Shelter) -> Int {
   level = if shelter.is_covered(at.x) { radius + 12 * mm } else { 0 }
-  ((at.y - level) / 70).clamp(-rising_speed, rising_speed)
+  settling_time = if at.y < level { second / 2 } else { second }
+  ((at.y - level) / settling_time).clamp(-rising_speed, rising_speed)
 }
 
 // Returns how much film a bubble at x loses in a tick, and what takes the most of it. `staleness`

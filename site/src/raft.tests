@@ -61,3 +61,13 @@ test "a lily pad stops a drip, and shields what's under it from a splash" {
   expect splash(edit raft, shelter, 470 * mm) == []
   expect splash(edit raft, shelter, 480 * mm).map(pop => pop.at.x / mm) == [500]
 }
+
+test "a crowded raft never piles up higher than he can reach from the water" {
+  var raft = Nest(each(BubbleSize.all))
+  for i in 0..40 {
+    raft.add_bubble(Bubble { at: Point { x: (400 + i * 7 % 30) * mm, y: 50 * mm } })
+    for _ in 0..10 { float(edit raft, Shelter()) }
+    highest = raft.bubbles.map((_, bubble) => bubble.at.y).min() else panic("there's a bubble")
+    expect Point {}.reaches(Point { y: min(highest, 0) })
+  }
+}
