@@ -1,4 +1,5 @@
 // The page's state, and all that the keeper can do to it.
+import ./pose { Pose }
 import ./shelter { Shelter }
 import ./space { second }
 import ./tank { Tank }
@@ -9,6 +10,7 @@ const longest_frame = 250.0
 
 pub var tank = Tank(Traits { size: :large, site: :middle, shape: :mound }, Random.below(1 << 30))
 pub var shelter = Shelter()
+pub var pose = Pose {}
 
 // This is the part of a tick by which the tank is behind the clock, or ahead of it.
 var ticks_owed = 0.0
@@ -18,5 +20,6 @@ pub fn pass_time(milliseconds: F64) {
   while @ticks_owed >= 0.5 {
     @ticks_owed -= 1.0
     @tank.tick(@shelter)
+    @pose.follow(@tank.father)
   }
 }

@@ -3,7 +3,9 @@ import browser
 import ../drips { Drip, falling_time, swelling_time }
 import ../nest { Nest, fresh_film }
 import ../tank { Ripple }
-import ./pen { Pen, fill_dot, fill_oval, lid_y, millimeters, place, seconds, stroke, stroke_oval }
+import ./pen {
+  Pen, fill_dot, fill_oval, lid_y, millimeters, place, seconds, stroke_path, stroke_oval,
+}
 
 // A bubble fades as its film wears thin, so the keeper can see which will go next.
 pub fn draw_raft(pen: Pen, nest: Nest) {
@@ -13,10 +15,10 @@ pub fn draw_raft(pen: Pen, nest: Nest) {
     hue = 150 + id * 47 % 170
     pen.global_alpha = 0.4 + 0.6 * min(F64(bubble.film) / F64(fresh_film) * 1.5, 1.0)
     fill_dot(pen, x, y, radius, "hsl({hue} 70% 88% / 0.24)")
-    stroke(pen, "hsl({hue} 80% 91% / 0.9)", 1.1)
+    stroke_path(pen, "hsl({hue} 80% 91% / 0.9)", 1.1)
     pen.begin_path()
     pen.arc(x, y, radius * 0.68, 3.6, 4.5)
-    stroke(pen, "white", radius * 0.16)
+    stroke_path(pen, "white", radius * 0.16)
   }
 
   pen.global_alpha = 1

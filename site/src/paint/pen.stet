@@ -35,10 +35,10 @@ pub fn fill_dot(pen: Pen, x: F64, y: F64, radius: F64, color: Str) {
 pub fn stroke_oval(pen: Pen, x: F64, y: F64, across: F64, down: F64, color: Str) {
   pen.begin_path()
   pen.ellipse(x, y, across, down, 0, 0, tau)
-  stroke(pen, color, 1.0)
+  stroke_path(pen, color, 1.0)
 }
 
-pub fn stroke(pen: Pen, color: Str, thickness: F64) {
+pub fn stroke_path(pen: Pen, color: Str, thickness: F64) {
   pen.stroke_style = color
   pen.line_width = thickness
   pen.stroke()

@@ -1,17 +1,21 @@
 // Draws the whole tank, from the back to the front.
 import browser
+import ../pose { Pose }
 import ../tank { Tank }
 import ./bubbles
-import ./pen { Pen, air_height, seconds, width }
+import ./fish
+import ./pen { Pen, air_height, place, seconds, width }
 import ./scenery
 
-pub fn draw(pen: Pen, tank: Tank) {
+pub fn draw(pen: Pen, tank: Tank, pose: Pose) {
   zoom = F64(pen.canvas.width) / width
   pen.set_transform(zoom, 0, 0, zoom, 0, air_height * zoom)
   pen.line_cap = :round
   time = seconds(tank.time)
 
   scenery.draw_backdrop(pen, time)
+  (x, y) = place(tank.father.at)
+  fish.draw(pen, x, y, pose, fish.male(1))
   scenery.draw_surface(pen, time)
   bubbles.draw_raft(pen, tank.nest)
   for ripple in tank.ripples { bubbles.draw_ripple(pen, ripple, tank.time) }

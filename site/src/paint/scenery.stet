@@ -1,6 +1,8 @@
 // The parts of the picture that the rules know nothing about.
 import browser
-import ./pen { Pen, air_height, depth, fade, fill_oval, lid_y, scatter, start_path, stroke, width }
+import ./pen {
+  Pen, air_height, depth, fade, fill_oval, lid_y, scatter, start_path, stroke_path, width,
+}
 
 const driftwood = """
   M770 380 C730 330 690 322 650 290 C640 262 652 236 644 204 C636 232 626 250 628 276
@@ -73,7 +75,7 @@ pub fn draw_surface(pen: Pen, time: F64) {
   pen.fill_rect(0, 0, width, 22)
   pen.begin_path()
   for x in 0..=900 by 10 { pen.line_to(x, 0.7 * (F64(x) / 24.0 - time * 1.6).sin()) }
-  stroke(pen, "rgb(215 250 230 / 0.65)", 1.5)
+  stroke_path(pen, "rgb(215 250 230 / 0.65)", 1.5)
 }
 
 pub fn draw_lid(pen: Pen) {
@@ -81,6 +83,6 @@ pub fn draw_lid(pen: Pen) {
   pen.fill_rect(0, -air_height, width, air_height + lid_y)
   start_path(pen, 250.0, lid_y - 3.0)
   pen.line_to(width - 250.0, lid_y - 3.0)
-  stroke(pen, "rgb(255 226 150 / 0.16)", 12.0)
-  stroke(pen, "#ffe9b3", 3.0)
+  stroke_path(pen, "rgb(255 226 150 / 0.16)", 12.0)
+  stroke_path(pen, "#ffe9b3", 3.0)
 }

@@ -10,7 +10,7 @@ fn animate(canvas: HTMLCanvasElement) {
     now = await Window.next_frame()
     keeper.pass_time(now - last_frame)
     last_frame = now
-    picture.draw(pen, keeper.tank)
+    picture.draw(pen, keeper.tank, keeper.pose)
   }
 }
 
