@@ -21,3 +21,5 @@
 main { max-width: 82rem; margin-inline: auto; padding: 0.75rem 1.25rem 3rem }
 
 h1 { font-size: 1.75rem; font-weight: 500; letter-spacing: 0 }
+
+.stage { display: grid; gap: 0.75rem; align-content: start; min-width: 0 }

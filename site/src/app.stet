@@ -1,3 +1,4 @@
+import ./views/controls { Controls }
 import ./views/glass { Glass }
 
 view Page() {
@@ -5,6 +6,9 @@ view Page() {
     <header>
       <h1>"The Bubble Nest Father"</h1>
     </header>
-    <Glass/>
+    <div class="stage">
+      <Glass/>
+      <Controls/>
+    </div>
   </main>
 }

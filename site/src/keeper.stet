@@ -1,6 +1,6 @@
 // The page's state, and all that the keeper can do to it.
 import ./pose { Pose }
-import ./shelter { Shelter }
+import ./shelter { Plant, Shelter }
 import ./space { second }
 import ./tank { Tank }
 import ./traits { Traits }
@@ -23,3 +23,9 @@ pub fn pass_time(milliseconds: F64) {
     @pose.follow(@tank.father)
   }
 }
+
+pub fn add_leaf(plant: Plant) { @shelter.add(plant) }
+
+pub fn slide_leaf(index: Int, x: Int) { @shelter.slide(index, x) }
+
+pub fn remove_leaf(index: Int) { @shelter.remove(index) }

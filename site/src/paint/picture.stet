@@ -1,22 +1,29 @@
 // Draws the whole tank, from the back to the front.
 import browser
 import ../pose { Pose }
+import ../shelter { Shelter }
 import ../tank { Tank }
 import ./bubbles
 import ./fish
-import ./pen { Pen, air_height, place, seconds, width }
+import ./leaves
+import ./pen { Pen, air_height, millimeters, place, seconds, width }
 import ./scenery
 
-pub fn draw(pen: Pen, tank: Tank, pose: Pose) {
+pub fn draw(pen: Pen, tank: Tank, shelter: Shelter, pose: Pose) {
   zoom = F64(pen.canvas.width) / width
   pen.set_transform(zoom, 0, 0, zoom, 0, air_height * zoom)
   pen.line_cap = :round
   time = seconds(tank.time)
 
   scenery.draw_backdrop(pen, time)
+  for leaf in shelter.leaves { leaves.draw_influence(pen, leaf) }
   (x, y) = place(tank.father.at)
   fish.draw(pen, x, y, pose, fish.male(1))
   scenery.draw_surface(pen, time)
+  for leaf in shelter.leaves.sorted_by(leaf => -leaf.plant.reach) {
+    leaves.draw(pen, leaf.plant, millimeters(leaf.x), time)
+  }
+
   bubbles.draw_raft(pen, tank.nest)
   for ripple in tank.ripples { bubbles.draw_ripple(pen, ripple, tank.time) }
   for drip in tank.drips { bubbles.draw_drip(pen, drip) }

@@ -2,6 +2,7 @@
 import browser
 import ../keeper
 import ../paint/picture
+import ./leaf_handle { LeafHandle }
 
 fn animate(canvas: HTMLCanvasElement) {
   pen = canvas.get_context("2d") else return
@@ -10,18 +11,20 @@ fn animate(canvas: HTMLCanvasElement) {
     now = await Window.next_frame()
     keeper.pass_time(now - last_frame)
     last_frame = now
-    picture.draw(pen, keeper.tank, keeper.pose)
+    picture.draw(pen, keeper.tank, keeper.shelter, keeper.pose)
   }
 }
 
 pub view Glass() {
-  <div class="glass">
+  <div class="glass" tabindex="-1">
     <canvas
+      id="tank"
       width="1800"
       height="1060"
       role="img"
       aria-label="A gourami under a raft of {keeper.tank.nest.bubbles.size.with_noun("bubble", "bubbles")}"
       on.mount={await animate(element)}
     ></canvas>
+    for index, leaf in keeper.shelter.leaves key index { <LeafHandle index={index} leaf={leaf}/> }
   </div>
 }

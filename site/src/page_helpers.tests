@@ -1,0 +1,18 @@
+import test_tabs { BrowserTab, TestColor, css, open_tab }
+
+// At four frames a second the tank keeps to the clock, and a whole brood is quick to play.
+pub fn open_tank() -> BrowserTab {
+  tab = open_tab("/")
+  tab.set_frame_rate(4)
+  tab
+}
+
+// Converts a length in the tank from millimeters to the screen's pixels.
+pub fn pixels(tab: BrowserTab, millimeters: Int) -> F64 {
+  F64(millimeters) * tab.bounding_box(css("#tank")).width / 900.0
+}
+
+// Reads the picture at a place in millimeters, from the left glass and down from the surface.
+pub fn color_in_tank(tab: BrowserTab, x: Int, y: Int) -> TestColor {
+  tab.color_at(css("#tank"), pixels(tab, x), pixels(tab, y + 100))
+}

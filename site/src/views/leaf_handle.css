@@ -1,0 +1,27 @@
+.leaf { position: absolute; top: 12%; height: 16% }
+
+/* Narrower leaves lie on top, so that none can hide a leaf of another kind. */
+.leaf-almond { z-index: 1 }
+.leaf-frogbit { z-index: 2 }
+
+[role=slider] { height: 100%; border-radius: 14px; cursor: grab; touch-action: none; user-select: none }
+[role=slider]:hover { background: rgb(255 255 255 / 0.06) }
+[role=slider]:active { cursor: grabbing }
+
+button {
+  position: absolute;
+  right: 0;
+  bottom: 90%;
+  display: grid;
+  place-items: center;
+  width: 24px;
+  height: 24px;
+  min-height: 0;
+  padding: 0;
+  border-radius: 50%;
+  background: rgb(0 0 0 / 0.45);
+  font-size: 0.8rem;
+  opacity: 0.5;
+}
+
+.leaf:hover button, .leaf:focus-within button { opacity: 1 }
