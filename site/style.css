@@ -18,8 +18,34 @@
   --coral: #ff8f70;
 }
 
-main { max-width: 82rem; margin-inline: auto; padding: 0.75rem 1.25rem 3rem }
+/* The width follows the window's height, so that the tank and its tools fit on one screen. */
+main {
+  display: grid;
+  grid-template-columns: minmax(0, 1fr) 19rem;
+  gap: 0.75rem 1.25rem;
+  max-width: max(66rem, (100dvh - 16rem) * 1.7 + 22.75rem);
+  margin-inline: auto;
+  padding: 0.75rem 1.25rem 1rem;
+}
+
+main > header { grid-column: 1 / -1 }
 
 h1 { font-size: 1.75rem; font-weight: 500; letter-spacing: 0 }
 
 .stage { display: grid; gap: 0.75rem; align-content: start; min-width: 0 }
+
+aside { display: grid; grid-template-columns: repeat(auto-fit, minmax(15rem, 1fr)); gap: 0.75rem; align-content: start }
+
+aside section {
+  display: grid;
+  gap: 0.6rem;
+  align-content: start;
+  padding: 0.8rem 1rem 0.9rem;
+  border: 1px solid var(--border);
+  border-radius: 12px;
+  background: var(--card);
+}
+
+@media (max-width: 60rem) {
+  main { grid-template-columns: minmax(0, 1fr); padding-inline: 0.5rem }
+}

@@ -1,4 +1,5 @@
 import ./views/controls { Controls }
+import ./views/gauges { Gauges }
 import ./views/glass { Glass }
 
 view Page() {
@@ -10,5 +11,8 @@ view Page() {
       <Glass/>
       <Controls/>
     </div>
+    <aside>
+      <section><Gauges/></section>
+    </aside>
   </main>
 }

@@ -1,4 +1,4 @@
-import test_tabs { BrowserTab, css, wait }
+import test_tabs { BrowserTab, becomes_true, css, wait }
 import ./page_helpers { color_in_tank, open_tank, pixels }
 
 with test_tabs
@@ -59,4 +59,39 @@ test "three leaves fill the tank, until one is taken out" {
   tab.click("Take out Frogbit")
   expect tab.is_enabled("Add Lily pad") and tab.has_text(css(".tray"), "2 of 3 afloat")
   expect leaf_place(tab, "lily") == "490" and leaf_place(tab, "almond") == "730"
+}
+
+fn gauge(tab: BrowserTab, label: Str) -> Text {
+  position = tab.texts(css(".gauges dt")).find(label) else panic("there's no such gauge")
+  tab.texts(css(".gauges dd"))[position]
+}
+
+test "the water goes stale and murky with the filter off, and clears when it's strong" {
+  tab = open_tank()
+  tab.click("Off")
+  wait(42s)
+
+  // It starts 80% fresh, and loses 0.72 of a point a second.
+  expect gauge(tab, "Fresh water") == "50%"
+  murky = color_in_tank(tab, 200, 340)
+  tab.click("Strong")
+  expect tab.texts(css(".dial [aria-pressed=true]")) == ["Strong"]
+  wait(35s)
+  expect gauge(tab, "Fresh water") == "100%"
+  expect color_in_tank(tab, 200, 340).b > murky.b
+}
+
+test "his belly empties in a minute, and a pinch of food fills most of it" {
+  tab = open_tank()
+  wait(62s)
+  expect gauge(tab, "Belly") == "0%" and tab.texts(css(".low dt")).has("Belly")
+  tab.click("Feed him a pinch")
+  expect becomes_true(15s, () => gauge(tab, "Belly") == "70%")
+  expect not tab.texts(css(".low dt")).has("Belly")
+}
+
+test "the keeper can't tip in the whole jar" {
+  tab = open_tank()
+  for _ in 0..3 { tab.click("Feed him a pinch") }
+  expect tab.is_disabled("Feed him a pinch")
 }

@@ -1,6 +1,6 @@
 // The page's state, and all that the keeper can do to it.
 import ./pose { Pose }
-import ./shelter { Plant, Shelter }
+import ./shelter { Flow, Plant, Shelter }
 import ./space { second }
 import ./tank { Tank }
 import ./traits { Traits }
@@ -29,3 +29,7 @@ pub fn add_leaf(plant: Plant) { @shelter.add(plant) }
 pub fn slide_leaf(index: Int, x: Int) { @shelter.slide(index, x) }
 
 pub fn remove_leaf(index: Int) { @shelter.remove(index) }
+
+pub fn set_flow(flow: Flow) { @shelter.flow = flow }
+
+pub fn feed() { @tank.feed(@shelter) }

@@ -49,10 +49,10 @@ pub fn Tank.stage(self) -> Stage {
   if @nest.eggs.all(egg => egg.is_hatched() or egg.is_lost()) { :finished } else { :guarding }
 }
 
+pub fn Tank.raft_percent(self) -> Int { min(@nest.bubbles.size * 100 / @traits.size.raft, 100) }
+
 // The female wants to see half a raft.
-pub fn Tank.can_court(self) -> Bool {
-  @courted_at is none and @nest.bubbles.size * 2 >= @traits.size.raft
-}
+pub fn Tank.can_court(self) -> Bool { @courted_at is none and @raft_percent() >= 50 }
 
 pub fn Tank.court(edit self) {
   if @can_court() { @courted_at = @time }

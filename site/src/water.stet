@@ -7,8 +7,10 @@ const most_flakes = 15
 const floating_time = 9 * second
 const flake_speed = 22 * mm / second
 
-// Staleness changes slowly, so it's kept in thousandths of a percent.
+// Staleness changes slowly, so it's kept in thousandths of a percent. The rates are for a tick.
 const percent = 1000
+const fouling_rate = 12
+const clearing_rate = 25
 
 pub data Flake { at: Point, age: Int }
 
@@ -20,7 +22,7 @@ pub fn Water.new() -> Water { Water {} }
 // Returns a percentage.
 pub fn Water.staleness(self) -> Int { @foulness / percent }
 
-pub fn Water.is_stale(self) -> Bool { @staleness() > 50 }
+pub fn Water.is_stale(self) -> Bool { @staleness() > settled_staleness(:gentle) }
 
 table settled_staleness(flow: Flow) -> Int {
   :off    => 100
@@ -52,7 +54,6 @@ pub fn Water.tick(edit self, flow: Flow) {
   rot = @flakes.count(flake => flake.at.y >= tank_depth) * 6 * percent
   @flakes.retain(flake => flake.at.y < tank_depth)
 
-  most_change = percent * 3 / 2 / second
-  settling = (settled_staleness(flow) * percent - @foulness).clamp(-most_change, most_change / 2)
+  settling = (settled_staleness(flow) * percent - @foulness).clamp(-clearing_rate, fouling_rate)
   @foulness = (@foulness + settling + rot).clamp(0, 100 * percent)
 }

@@ -7,6 +7,7 @@ test "each setting of the filter settles at its own staleness" {
   var water = Water()
   pass(edit water, flow, 120)
   expect water.staleness() == staleness
+  expect water.is_stale() == (flow == :off)
 }
 
 test "uneaten food floats, sinks, and then fouls the water" {
@@ -17,7 +18,9 @@ test "uneaten food floats, sinks, and then fouls the water" {
   pass(edit water, :steady, 15)
   expect water.flakes.all(flake => flake.at.y > 0) and not water.is_stale()
   pass(edit water, :steady, 7)
-  expect water.flakes.is_empty() and water.is_stale()
+
+  // Five flakes add 30 points to the settled 30, and the filter has cleared nearly 7 of them.
+  expect water.flakes.is_empty() and water.staleness() == 53
 }
 
 test "a fourth pinch is refused while three are in the water" {

@@ -4,6 +4,7 @@ import ../pose { Pose }
 import ../shelter { Shelter }
 import ../tank { Tank }
 import ./bubbles
+import ./currents
 import ./fish
 import ./leaves
 import ./pen { Pen, air_height, millimeters, place, seconds, width }
@@ -17,6 +18,10 @@ pub fn draw(pen: Pen, tank: Tank, shelter: Shelter, pose: Pose) {
 
   scenery.draw_backdrop(pen, time)
   for leaf in shelter.leaves { leaves.draw_influence(pen, leaf) }
+  currents.draw_murk(pen, tank.water)
+  currents.draw_streaks(pen, shelter, time)
+  currents.draw_filter(pen, shelter.flow, time)
+
   (x, y) = place(tank.father.at)
   fish.draw(pen, x, y, pose, fish.male(1))
   scenery.draw_surface(pen, time)
@@ -25,6 +30,7 @@ pub fn draw(pen: Pen, tank: Tank, shelter: Shelter, pose: Pose) {
   }
 
   bubbles.draw_raft(pen, tank.nest)
+  currents.draw_flakes(pen, tank.water)
   for ripple in tank.ripples { bubbles.draw_ripple(pen, ripple, tank.time) }
   for drip in tank.drips { bubbles.draw_drip(pen, drip) }
   scenery.draw_lid(pen)

@@ -22,6 +22,10 @@ legend small { margin-left: 0.25rem }
 
 .tray button:enabled:hover { background: var(--accent) }
 
+.care { display: grid; gap: 0.5rem; align-content: end }
+.dial { display: flex; gap: 0.6rem; align-items: center; justify-content: space-between; font-size: 0.85rem; font-weight: 600 }
+
 @media (max-width: 36rem) {
+  .care { flex: 1 }
   .tray button { flex-direction: column; gap: 0.1rem; text-align: center }
 }

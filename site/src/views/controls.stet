@@ -2,11 +2,34 @@
 import browser
 import ../keeper
 import ../paint/leaves
-import ../shelter { Plant, max_leaves }
+import ../shelter { Flow, Plant, max_leaves }
 
 pub view Controls() {
   <div class="controls">
     <LeafTray/>
+    <div class="care">
+      <FilterDial/>
+      <button disabled={not keeper.tank.water.can_feed()} on.click={keeper.feed()}>
+        "Feed him a pinch"
+      </button>
+    </div>
+  </div>
+}
+
+view FilterDial() {
+  <div class="dial" role="group" aria-label="Filter">
+    "Filter"
+    <div class="segmented">
+      for flow in Flow.all {
+        <button
+          class="small"
+          aria-pressed={keeper.shelter.flow == flow}
+          on.click={keeper.set_flow(flow)}
+        >
+          {flow.label}
+        </button>
+      }
+    </div>
   </div>
 }
 

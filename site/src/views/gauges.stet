@@ -1,0 +1,25 @@
+// How the father, his raft and the water are doing.
+import ../keeper
+
+pub view Gauges() {
+  live father = keeper.tank.father
+  live raft = keeper.tank.raft_percent()
+
+  <dl class="gauges">
+    <Gauge label="Air" percent={@father.air_percent()} is_low={@father.needs_air()}/>
+    <Gauge label="Belly" percent={@father.belly_percent()} is_low={@father.is_hungry()}/>
+    <Gauge label="Raft" percent={@raft} is_low={@raft < 50}/>
+    <Gauge
+      label="Fresh water"
+      percent={100 - keeper.tank.water.staleness()}
+      is_low={keeper.tank.water.is_stale()}
+    />
+  </dl>
+}
+
+view Gauge(label: Str, percent: Int, is_low: Bool) {
+  <div class.low={is_low} style.--level="{percent}%">
+    <dt>{label}</dt>
+    <dd>"{percent}%"</dd>
+  </div>
+}
