@@ -1,6 +1,9 @@
 import ./views/controls { Controls }
+import ./views/egg_count { EggCount }
 import ./views/gauges { Gauges }
 import ./views/glass { Glass }
+import ./views/mind { Mind }
+import ./views/prompt { Prompt }
 
 view Page() {
   <main class="dark">
@@ -9,10 +12,13 @@ view Page() {
     </header>
     <div class="stage">
       <Glass/>
+      <Prompt/>
       <Controls/>
     </div>
     <aside>
       <section><Gauges/></section>
+      <EggCount/>
+      <Mind/>
     </aside>
   </main>
 }

@@ -1,5 +1,5 @@
 import test_tabs { BrowserTab, becomes_true, css, wait }
-import ./page_helpers { color_in_tank, open_tank, pixels }
+import ./page_helpers { bring_in_the_female, color_in_tank, egg_counts, open_tank, pixels }
 
 with test_tabs
 
@@ -94,4 +94,24 @@ test "the keeper can't tip in the whole jar" {
   tab = open_tank()
   for _ in 0..3 { tab.click("Feed him a pinch") }
   expect tab.is_disabled("Feed him a pinch")
+}
+
+test "the first six eggs are counted as they sink, and end up in the nest" {
+  tab = open_tank()
+  tab.click("Add Lily pad")
+  expect tab.is_disabled("Bring in the female") and egg_counts(tab) == [0, 0, 0, 0, 0]
+  bring_in_the_female(tab)
+  wait(4750ms)
+  expect tab.texts(css(".eggs small")) == ["6 laid, 0 lost"] and tab.count(css(".beads i")) == 6
+  expect egg_counts(tab) is [0, carried, sinking, 0, 0] and carried + sinking == 6 and sinking > 1
+  wait(3s)
+  expect egg_counts(tab)[0] > 0 and egg_counts(tab).sum() == 6
+}
+
+test "his mind is on bubbles at first, and on air when it runs low" {
+  tab = open_tank()
+  chosen = css(".mind [aria-current=true]")
+  expect tab.texts(chosen) == ["Blow bubbles"]
+  expect becomes_true(24s, () => tab.texts(css(".low dt")).has("Air"))
+  expect tab.texts(chosen) == ["Breathe"]
 }

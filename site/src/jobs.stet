@@ -4,14 +4,14 @@ import ./nest { Nest, mouthful }
 import ./space { Point, mm, second, tank_depth }
 import ./water { Flake }
 
-pub table Job | label: Str        | doing: Str {
-  breathe     | "Breathe"         | "Going up for air"
-  catch_egg   | "Catch an egg"    | "Catching a falling egg"
-  rescue_egg  | "Search the sand" | "Saving an egg from the sand"
-  tuck_egg    | "Tuck eggs in"    | "Tucking eggs into the raft"
-  mend        | "Blow bubbles"    | "Blowing bubbles"
-  eat         | "Eat"             | "Eating"
-  watch       | "Keep watch"      | "Keeping watch"
+pub table Job | label: Str {
+  breathe     | "Breathe"
+  catch_egg   | "Catch an egg"
+  rescue_egg  | "Search the sand"
+  tuck_egg    | "Tuck eggs in"
+  mend        | "Blow bubbles"
+  eat         | "Eat"
+  watch       | "Keep watch"
 }
 
 // A job in one place. `subject` is the egg's or the flake's position in its list, or the bubble's
@@ -40,6 +40,16 @@ pub fn choose(father: Father, errands: [Errand], post: Point) -> Errand {
   }
 
   errands.max_by(errand => errand.appeal(father.at)) else Errand { job: :watch, at: post }
+}
+
+// Returns how strongly a job draws him, from 0 to 100. The need for air is all or nothing.
+pub fn pull_of(job: Job, father: Father, errands: [Errand]) -> Int {
+  if job == :breathe {
+    return if father.needs_air() { 100 } else { 0 }
+  }
+
+  appeals = errands.filter(errand => errand.job == job).map(errand => errand.appeal(father.at))
+  max(appeals.max() else 0, 0) / (10 * mm)
 }
 
 // Lists all that he could do now, apart from breathing. `spot` is where he means to build next.

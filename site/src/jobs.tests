@@ -56,3 +56,8 @@ test "he ignores food when he's full" {
   for _ in 0..12 * second { fish.swim_toward(start) }
   expect meals(fish, flakes).map(meal => meal.urgency) == [55]
 }
+
+test "a job pulls as hard as its best errand" {
+  found = [errand(:catch_egg, 70, 30), errand(:catch_egg, 65, 10), errand(:mend, 20, 25)]
+  expect Job.all.map(job => pull_of(job, Father(), found)) == [0, 55, 0, 0, 0, 0, 0]
+}

@@ -33,3 +33,5 @@ pub fn remove_leaf(index: Int) { @shelter.remove(index) }
 pub fn set_flow(flow: Flow) { @shelter.flow = flow }
 
 pub fn feed() { @tank.feed(@shelter) }
+
+pub fn court() { @tank.court() }

@@ -1,4 +1,4 @@
-import test_tabs { BrowserTab, TestColor, css, open_tab }
+import test_tabs { BrowserTab, TestColor, becomes_true, css, open_tab }
 
 // At four frames a second the tank keeps to the clock, and a whole brood is quick to play.
 pub fn open_tank() -> BrowserTab {
@@ -15,4 +15,14 @@ pub fn pixels(tab: BrowserTab, millimeters: Int) -> F64 {
 // Reads the picture at a place in millimeters, from the left glass and down from the surface.
 pub fn color_in_tank(tab: BrowserTab, x: Int, y: Int) -> TestColor {
   tab.color_at(css("#tank"), pixels(tab, x), pixels(tab, y + 100))
+}
+
+pub fn bring_in_the_female(tab: BrowserTab) {
+  expect becomes_true(1m, () => tab.is_enabled("Bring in the female"))
+  tab.click("Bring in the female")
+}
+
+// Reads the counts of eggs in the nest, in his mouth, sinking, on the bottom and hatched.
+pub fn egg_counts(tab: BrowserTab) -> List<Int> {
+  tab.texts(css(".eggs dd")).map(text => text.to_int() else panic("a count is a number"))
 }

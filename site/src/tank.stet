@@ -14,6 +14,7 @@ import ./water { Water }
 pub const clutch = 30
 const eggs_in_a_batch = 6
 const time_between_batches = 4 * second
+pub const spawning_time = clutch / eggs_in_a_batch * time_between_batches + second
 
 pub type Stage = building | spawning | guarding | finished
 
@@ -69,6 +70,8 @@ pub fn Tank.errands(self) -> List<Errand> {
   jobs.errands(@father, @nest, @water.flakes, @next_spot)
 }
 
+pub fn Tank.next_errand(self) -> Errand { jobs.choose(@father, @errands(), @post()) }
+
 pub fn Tank.tick(edit self, shelter: Shelter) {
   // No egg vanishes, and none stays up or comes back up unless he reaches it.
   claim @nest.eggs.size >= old @nest.eggs.size
@@ -104,7 +107,7 @@ spec fn may_become(before: Egg, after: Egg, mouth: Point) -> Bool {
 }
 
 fn Tank.move_father(edit self, shelter: Shelter) {
-  @errand = jobs.choose(@father, @errands(), @post())
+  @errand = @next_errand()
   if @errand.job == :breathe {
     @father.go_up_for_air(shelter, @water.staleness())
     if not @father.needs_air() { @stir(:gulp, @father.at) }

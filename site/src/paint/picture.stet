@@ -3,6 +3,7 @@ import browser
 import ../pose { Pose }
 import ../shelter { Shelter }
 import ../tank { Tank }
+import ./brood
 import ./bubbles
 import ./currents
 import ./fish
@@ -22,6 +23,7 @@ pub fn draw(pen: Pen, tank: Tank, shelter: Shelter, pose: Pose) {
   currents.draw_streaks(pen, shelter, time)
   currents.draw_filter(pen, shelter.flow, time)
 
+  brood.draw_mother(pen, tank)
   (x, y) = place(tank.father.at)
   fish.draw(pen, x, y, pose, fish.male(1))
   scenery.draw_surface(pen, time)
@@ -30,6 +32,7 @@ pub fn draw(pen: Pen, tank: Tank, shelter: Shelter, pose: Pose) {
   }
 
   bubbles.draw_raft(pen, tank.nest)
+  brood.draw_eggs(pen, tank, pose)
   currents.draw_flakes(pen, tank.water)
   for ripple in tank.ripples { bubbles.draw_ripple(pen, ripple, tank.time) }
   for drip in tank.drips { bubbles.draw_drip(pen, drip) }
