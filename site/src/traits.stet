@@ -1,4 +1,5 @@
 // What a father hands down to his sons: the size of his bubbles, and two building habits.
+import json { Json }
 import random { Rng }
 import ./space { mm }
 
@@ -26,7 +27,7 @@ pub table Shape | label: Str        | inner: Int | outer: Int {
   twins         | "Twin rafts"      | 95 * mm    | 135 * mm
 }
 
-pub data Traits { size: BubbleSize, site: Site, shape: Shape }
+pub data Traits is Json { size: BubbleSize, site: Site, shape: Shape }
 
 pub type Leaning = smaller | same | larger
 
@@ -54,12 +55,16 @@ table other_shape(shape: Shape, coin: Bool) -> Shape {
   _                | _     => :sheet
 }
 
+// A son's bubbles are within a size of his father's, and he keeps at least one habit, but he never
+// builds quite the same raft.
+pub fn takes_after(son: Traits, father: Traits) -> Bool {
+  is_close_in_size = (Int(son.size) - Int(father.size)).abs() <= 1
+  is_close_in_size and (son.site == father.site or son.shape == father.shape) and son != father
+}
+
 // Returns the traits of a son, whose bubbles lean the given way from his father's.
 pub fn Traits.handed_down(self, leaning: Leaning, edit rng: Rng) -> Traits {
-  // A son takes after his father, but never builds quite the same raft.
-  claim (Int(result.size) - Int(@size)).abs() <= 1
-  claim result.site == @site or result.shape == @shape
-  claim result != self
+  claim takes_after(result, self)
 
   son = Traits { ..self, size: leaned(@size, leaning) }
   if son != self and rng.chance(0.25) { return son }

@@ -1,0 +1,61 @@
+// The line of fathers, which is what's kept from one visit to the next.
+import json { Json }
+import random
+import ./traits { Leaning, Traits, takes_after }
+
+// The keeper gets one son to choose from for each ten eggs that hatch, or part of ten.
+const fry_for_a_son = 10
+
+const names: List<Text> = [
+  "Ember", "Saffron", "Pico", "Tamarind", "Reed", "Mango", "Basil", "Cinder", "Otto", "Clove",
+  "Rumi", "Pepper", "Moss", "Juniper", "Tiko", "Sorrel", "Copper", "Nilo", "Ginger", "Wick",
+]
+
+pub data Fish is Json { name: Text, traits: Traits }
+pub data Forebear is Json { fish: Fish, hatched: Int }
+pub data Brood is Json { hatched: Int, sons: List<Fish> }
+
+// `brood` is none until the father's last egg has hatched or been lost.
+pub type Family {
+  pub readonly forebears: List<Forebear> = [],
+  pub readonly father: Fish,
+  pub readonly brood: Brood? = none,
+}
+  claim if @brood is some(brood) {
+    every son in brood.sons { takes_after(son.traits, @father.traits) }
+  }
+
+pub Family is Json
+
+pub fn Family.new() -> Family {
+  Family {
+    father: Fish { name: names[0], traits: Traits { size: :large, site: :middle, shape: :mound } },
+  }
+}
+
+pub fn Family.generation(self) -> Int { @forebears.size + 1 }
+
+pub fn Family.record_brood(edit self, hatched: Int, seed: Int) {
+  if @brood is not none { return }
+
+  var rng = random.new(seed), sons = List<Fish>()
+  count = hatched.ceil_div(fry_for_a_son).clamp(0, Leaning.all.size)
+  for i, leaning in rng.sample(Leaning.all, count).sorted_by(leaning => Int(leaning)) {
+    name = names[(@forebears.size * Leaning.all.size + i + 1) % names.size]
+    sons.push(Fish { name, traits: @father.traits.handed_down(leaning, edit rng) })
+  }
+
+  @brood = Brood { hatched, sons }
+}
+
+pub fn Family.hand_over(edit self, son: Fish) {
+  claim identical(self, old self) or takes_after(@father.traits, old @father.traits)
+
+  brood = @brood else return
+  if not brood.sons.has(son) { return }
+  @forebears.push(Forebear { fish: @father, hatched: brood.hatched })
+  @father = son
+  @brood = none
+}
+
+pub fn Family.try_again(edit self) { @brood = none }
