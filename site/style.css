@@ -8,6 +8,8 @@
   --background: #0a1516;
   --foreground: #e9efe4;
   --card: #102122;
+  --sidebar: #102122;
+  --primary-text: #f6c25f;
   --popover: #102122;
   --muted: #1a3030;
   --accent: #1f3939;
@@ -45,6 +47,10 @@ aside section {
   border-radius: 12px;
   background: var(--card);
 }
+
+aside h2 { display: flex; align-items: baseline; justify-content: space-between; margin: 0; font-size: 1.2rem; font-weight: 500 }
+aside h2 small { color: var(--muted-foreground); font: 0.75rem var(--font-sans); letter-spacing: 0 }
+.father h2 { color: var(--amber); font-size: 1.5rem }
 
 @media (max-width: 60rem) {
   main { grid-template-columns: minmax(0, 1fr); padding-inline: 0.5rem }

@@ -1,7 +1,10 @@
+import widgets/dialog
+import ./keeper
 import ./views/controls { Controls }
 import ./views/egg_count { EggCount }
 import ./views/gauges { Gauges }
 import ./views/glass { Glass }
+import ./views/lineage { Description, Forebears }
 import ./views/mind { Mind }
 import ./views/prompt { Prompt }
 
@@ -16,9 +19,23 @@ view Page() {
       <Controls/>
     </div>
     <aside>
-      <section><Gauges/></section>
+      <FatherCard/>
       <EggCount/>
       <Mind/>
     </aside>
+    if not keeper.family.forebears.is_empty() { <Forebears/> }
+    <dialog.ConfirmDialog/>
   </main>
+}
+
+view FatherCard() {
+  <section class="father">
+    <h2>
+      <span>{keeper.family.father.name}</span> <small>
+        "generation {keeper.family.generation()}"
+      </small>
+    </h2>
+    <Description traits={keeper.tank.traits}/>
+    <Gauges/>
+  </section>
 }

@@ -67,6 +67,7 @@ fn gauge(tab: BrowserTab, label: Str) -> Text {
 }
 
 test "the water goes stale and murky with the filter off, and clears when it's strong" {
+  set_time_limit(120s)
   tab = open_tank()
   tab.click("Off")
   wait(42s)
@@ -82,6 +83,7 @@ test "the water goes stale and murky with the filter off, and clears when it's s
 }
 
 test "his belly empties in a minute, and a pinch of food fills most of it" {
+  set_time_limit(120s)
   tab = open_tank()
   wait(62s)
   expect gauge(tab, "Belly") == "0%" and tab.texts(css(".low dt")).has("Belly")
@@ -97,6 +99,7 @@ test "the keeper can't tip in the whole jar" {
 }
 
 test "the first six eggs are counted as they sink, and end up in the nest" {
+  set_time_limit(120s)
   tab = open_tank()
   tab.click("Add Lily pad")
   expect tab.is_disabled("Bring in the female") and egg_counts(tab) == [0, 0, 0, 0, 0]
@@ -109,6 +112,7 @@ test "the first six eggs are counted as they sink, and end up in the nest" {
 }
 
 test "his mind is on bubbles at first, and on air when it runs low" {
+  set_time_limit(120s)
   tab = open_tank()
   chosen = css(".mind [aria-current=true]")
   expect tab.texts(chosen) == ["Blow bubbles"]

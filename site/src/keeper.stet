@@ -1,37 +1,72 @@
 // The page's state, and all that the keeper can do to it.
+import storage
+import ./family { Family, Fish }
 import ./pose { Pose }
 import ./shelter { Flow, Plant, Shelter }
 import ./space { second }
 import ./tank { Tank }
-import ./traits { Traits }
 
 // A hidden tab gets no frames, so a longer gap than this counts as a pause.
 const longest_frame = 250.0
 
-pub var tank = Tank(Traits { size: :large, site: :middle, shape: :mound }, Random.below(1 << 30))
-pub var shelter = Shelter()
+live saved_family = storage.slot("family", Family(), on.outside_change: follow_family())
+live saved_shelter = storage.slot("shelter", Shelter())
+pub live family = @saved_family.value
+pub live shelter = @saved_shelter.value
+
+pub var tank = Tank(@family.father.traits, new_seed())
 pub var pose = Pose {}
 
 // This is the part of a tick by which the tank is behind the clock, or ahead of it.
 var ticks_owed = 0.0
 
+fn new_seed() -> Int { Random.below(1 << 30) }
+
 pub fn pass_time(milliseconds: F64) {
+  was_finished = @tank.stage() == :finished
   @ticks_owed += min(milliseconds, longest_frame) * F64(second) / 1000.0
   while @ticks_owed >= 0.5 {
     @ticks_owed -= 1.0
     @tank.tick(@shelter)
     @pose.follow(@tank.father)
   }
+
+  if @tank.stage() == :finished and not was_finished { record_brood() }
 }
 
-pub fn add_leaf(plant: Plant) { @shelter.add(plant) }
+pub fn add_leaf(plant: Plant) { @saved_shelter.change(it => it.add(plant)) }
 
-pub fn slide_leaf(index: Int, x: Int) { @shelter.slide(index, x) }
+pub fn slide_leaf(index: Int, x: Int) { @saved_shelter.change(it => it.slide(index, x)) }
 
-pub fn remove_leaf(index: Int) { @shelter.remove(index) }
+pub fn remove_leaf(index: Int) { @saved_shelter.change(it => it.remove(index)) }
 
-pub fn set_flow(flow: Flow) { @shelter.flow = flow }
+pub fn set_flow(flow: Flow) { @saved_shelter.change(it => it.flow = flow) }
 
 pub fn feed() { @tank.feed(@shelter) }
 
 pub fn court() { @tank.court() }
+
+fn record_brood() {
+  (hatched, seed) = (@tank.nest.census().hatched, new_seed())
+  @saved_family.change(it => it.record_brood(hatched, seed))
+}
+
+pub fn hand_over(son: Fish) {
+  @saved_family.change(it => it.hand_over(son))
+  follow_family()
+}
+
+pub fn try_again() {
+  @saved_family.change(it => it.try_again())
+  follow_family()
+}
+
+pub fn start_new_line() {
+  @saved_family.set(Family())
+  follow_family()
+}
+
+// Any change to the family that leaves its father without a brood starts him on a new nest.
+fn follow_family() {
+  if @family.brood is none { @tank = Tank(@family.father.traits, new_seed()) }
+}

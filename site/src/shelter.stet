@@ -1,4 +1,5 @@
 // What the keeper arranges: the floating leaves and the filter.
+import json { Json }
 import ./space { mm, tank_width }
 
 pub const max_leaves = 3
@@ -27,12 +28,14 @@ pub const leftmost_leaf = 160 * mm
 pub const rightmost_leaf = 820 * mm
 
 pub type LeafX = Int where leftmost_leaf <= it <= rightmost_leaf
-pub data Leaf { plant: Plant, x: LeafX }
+pub data Leaf is Json { plant: Plant, x: LeafX }
 
 pub fn Leaf.covers(self, x: Int) -> Bool { (x - @x).abs() <= @plant.reach }
 
 pub type Shelter { pub readonly leaves: List<Leaf> = [], pub flow: Flow = :gentle }
   claim @leaves.size <= max_leaves
+
+pub Shelter is Json
 
 pub fn Shelter.new() -> Shelter { Shelter {} }
 

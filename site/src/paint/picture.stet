@@ -11,7 +11,7 @@ import ./leaves
 import ./pen { Pen, air_height, millimeters, place, seconds, width }
 import ./scenery
 
-pub fn draw(pen: Pen, tank: Tank, shelter: Shelter, pose: Pose) {
+pub fn draw(pen: Pen, tank: Tank, shelter: Shelter, pose: Pose, generation: Int) {
   zoom = F64(pen.canvas.width) / width
   pen.set_transform(zoom, 0, 0, zoom, 0, air_height * zoom)
   pen.line_cap = :round
@@ -25,7 +25,7 @@ pub fn draw(pen: Pen, tank: Tank, shelter: Shelter, pose: Pose) {
 
   brood.draw_mother(pen, tank)
   (x, y) = place(tank.father.at)
-  fish.draw(pen, x, y, pose, fish.male(1))
+  fish.draw(pen, x, y, pose, fish.male(generation))
   scenery.draw_surface(pen, time)
   for leaf in shelter.leaves.sorted_by(leaf => -leaf.plant.reach) {
     leaves.draw(pen, leaf.plant, millimeters(leaf.x), time)

@@ -11,7 +11,7 @@ fn animate(canvas: HTMLCanvasElement) {
     now = await Window.next_frame()
     keeper.pass_time(now - last_frame)
     last_frame = now
-    picture.draw(pen, keeper.tank, keeper.shelter, keeper.pose)
+    picture.draw(pen, keeper.tank, keeper.shelter, keeper.pose, keeper.family.generation())
   }
 }
 

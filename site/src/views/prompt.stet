@@ -1,12 +1,30 @@
-// The line over the sand, which says what's happening and offers the next step.
+// The line under the tank, which says what's happening and offers the next step.
+import ../family { Brood }
 import ../keeper
+import ../tank { clutch }
+import ./lineage { Sons }
 
 pub view Prompt() {
   <div class="prompt" tabindex="-1">
-    if keeper.tank.stage() == :building {
+    if keeper.family.brood is some(brood) {
+      <p role="status">"{brood.hatched} of {clutch} eggs hatched."</p>
+      <NextGeneration brood={brood}/>
+    } else if keeper.tank.stage() == :building {
       <button class="primary" disabled={not keeper.tank.can_court()} on.click={keeper.court()}>
         "Bring in the female"
       </button>
     }
   </div>
+}
+
+view NextGeneration(brood: Brood) {
+  var is_choosing = false
+
+  if brood.sons.is_empty() {
+    <button class="primary" on.click={keeper.try_again()}>"Let him try again"</button>
+  } else {
+    <button class="primary" on.click={@is_choosing = true}>"Meet his sons"</button>
+  }
+
+  if @is_choosing { <Sons brood={brood} on.close={@is_choosing = false}/> }
 }

@@ -1,0 +1,109 @@
+import json
+import test_tabs { BrowserTab, css, wait }
+import ../family { Family }
+import ../page_helpers { bring_in_the_female, egg_counts, open_tank }
+
+with test_tabs
+
+fn open_after_hatching(hatched: Int) -> BrowserTab {
+  var saved = Family()
+  saved.record_brood(hatched, 1)
+  tab = open_tank()
+  tab.store(:local, "family", json.encode(saved))
+  tab
+}
+
+fn father_shown(tab: BrowserTab) -> List<Text> { tab.texts(css(".father h2 > *")) }
+
+test "a whole brood is raised, and a son takes over an empty nest" {
+  set_time_limit(300s)
+  tab = open_tank()
+  for plant in ["Lily pad", "Frogbit"] { tab.click("Add {plant}") }
+  bring_in_the_female(tab)
+  wait(22s)
+  while not tab.is_visible("Meet his sons") {
+    expect egg_counts(tab).sum() == 30
+    wait(3s)
+  }
+
+  [0, 0, 0, lost, hatched] = egg_counts(tab) else panic("an egg is still unsettled")
+  expect tab.texts(css(".eggs small")) == ["30 laid, {lost} lost"]
+  expect tab.count(css(".beads .lost")) == lost
+  expect tab.texts(css(".prompt p"))[0].starts_with("{hatched} of 30 eggs hatched.")
+
+  tab.click("Meet his sons")
+  promised = tab.texts(css(".sons .description"))[0]
+  tab.click("Raise Saffron")
+  expect father_shown(tab) == ["Saffron", "generation 2"]
+  expect tab.texts(css(".description")) == [promised] and egg_counts(tab).sum() == 0
+  expect tab.texts(css(".forebears tbody :is(th, td):not(:empty)"))
+    == ["Ember", "Large", "One tight mound in the middle", "1", "{hatched}"]
+}
+
+test "a reload keeps the family, the leaves and the filter" {
+  tab = open_after_hatching(25)
+  tab.click("Add Frogbit")
+  tab.click("Steady")
+  tab.reload()
+  tab.click("Meet his sons")
+  tab.click("Raise Tamarind")
+  tab.reload()
+  expect father_shown(tab) == ["Tamarind", "generation 2"]
+  expect tab.has_text(css(".father"), "Huge bubbles that hold 4 eggs each")
+  expect tab.is_visible("Take out Frogbit")
+  expect tab.texts(css(".dial [aria-pressed=true]")) == ["Steady"]
+}
+
+test "closing the choice of sons leaves it open for later" {
+  tab = open_after_hatching(11)
+  tab.click("Meet his sons")
+  tab.press("escape")
+  tab.click("Meet his sons")
+  expect tab.texts(css(".sons h3")) == ["Saffron", "Pico"]
+  tab.click("Let Ember try again")
+  expect father_shown(tab) == ["Ember", "generation 1"] and tab.is_visible("Bring in the female")
+}
+
+test "a father with no fry gets another try" {
+  tab = open_after_hatching(0)
+  tab.click("Let him try again")
+  expect father_shown(tab) == ["Ember", "generation 1"] and tab.is_visible("Bring in the female")
+}
+
+test "when two tabs are choosing a son, both follow the first choice" {
+  first = open_after_hatching(25)
+  second = open_tank()
+  wait(5s)
+  for tab in [first, second] { tab.click("Meet his sons") }
+  first.click("Raise Pico")
+  expect father_shown(second) == ["Pico", "generation 2"] and second.count(css(".sons")) == 0
+  expect second.name_of(css("#tank")) == "A gourami under a raft of 0 bubbles"
+}
+
+test "a son still takes over when nothing can be saved" {
+  tab = open_after_hatching(25)
+  tab.set_storage_full(true)
+  tab.click("Meet his sons")
+  tab.click("Raise Pico")
+  expect father_shown(tab) == ["Pico", "generation 2"]
+}
+
+test "starting a new line asks first" {
+  tab = open_after_hatching(25)
+  tab.click("Meet his sons")
+  tab.click("Raise Pico")
+  tab.click("Start a new line")
+  tab.click("Cancel")
+  expect father_shown(tab) == ["Pico", "generation 2"]
+  tab.click("Start a new line")
+  tab.click("Start again")
+  expect father_shown(tab) == ["Ember", "generation 1"] and tab.count(css(".forebears")) == 0
+}
+
+test "a damaged save gives a new tank" {
+  tab = open_tank()
+  tab.store(:local, "family", `{"father": 7}`)
+  tab.store(:local, "shelter", `{"leaves": [{"plant": "lily", "x": -5}]}`)
+  tab.reload()
+  expect father_shown(tab) == ["Ember", "generation 1"] and tab.count(css(".leaf")) == 0
+}
