@@ -5,11 +5,14 @@
 :root {
   --font-heading: "Iowan Old Style", "Palatino Linotype", Palatino, Georgia, "Liberation Serif", serif;
   --radius: 10px;
+}
+
+/* The page is always dark, like a room that only the tank lights. */
+:root:has(.dark) {
   --background: #0a1516;
   --foreground: #e9efe4;
   --card: #102122;
-  --sidebar: #102122;
-  --primary-text: #f6c25f;
+  --secondary: #1a3030;
   --popover: #102122;
   --muted: #1a3030;
   --accent: #1f3939;

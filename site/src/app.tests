@@ -119,3 +119,16 @@ test "his mind is on bubbles at first, and on air when it runs low" {
   expect becomes_true(24s, () => tab.texts(css(".low dt")).has("Air"))
   expect tab.texts(chosen) == ["Breathe"]
 }
+
+test "the advice follows the raft, his hunger and the water" {
+  set_time_limit(120s)
+  tab = open_tank()
+  for control in ["Add Lily pad", "Off"] { tab.click(control) }
+  expect tab.has_text(css(".prompt"), "He's blowing a raft")
+  wait(25s)
+  expect tab.has_text(css(".prompt"), "His raft will do")
+  wait(27s)
+  expect tab.has_text(css(".prompt"), "He's hungry")
+  tab.click("Feed him a pinch")
+  expect tab.has_text(css(".prompt"), "The water is stale")
+}

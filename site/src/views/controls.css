@@ -20,6 +20,7 @@ legend small { margin-left: 0.25rem }
   white-space: normal;
 }
 
+.tray button:disabled { opacity: 0.7 }
 .tray button:enabled:hover { background: var(--accent) }
 
 .care { display: grid; gap: 0.5rem; align-content: end }

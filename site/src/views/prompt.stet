@@ -1,4 +1,5 @@
 // The line under the tank, which says what's happening and offers the next step.
+import ../advice { advise, blame }
 import ../family { Brood }
 import ../keeper
 import ../tank { clutch }
@@ -6,8 +7,14 @@ import ./lineage { Sons }
 
 pub view Prompt() {
   <div class="prompt" tabindex="-1">
+    <p role="status">
+      if keeper.family.brood is some(brood) {
+        "{brood.hatched} of {clutch} eggs hatched. {blame(keeper.tank.falls)}"
+      } else {
+        "{advise(keeper.tank)}"
+      }
+    </p>
     if keeper.family.brood is some(brood) {
-      <p role="status">"{brood.hatched} of {clutch} eggs hatched."</p>
       <NextGeneration brood={brood}/>
     } else if keeper.tank.stage() == :building {
       <button class="primary" disabled={not keeper.tank.can_court()} on.click={keeper.court()}>

@@ -1,0 +1,33 @@
+// What the page tells the keeper.
+import ./raft { Cause }
+import ./space { second }
+import ./tank { Tank }
+
+pub fn advise(tank: Tank) -> Text {
+  if tank.father.is_hungry() and tank.water.flakes.is_empty() {
+    return "He's hungry, and slowing down. Feed him when no eggs are falling."
+  }
+
+  if tank.water.is_stale() {
+    return "The water is stale. Turn the filter up, or feed him less."
+  }
+
+  match tank.stage() {
+    :building if tank.can_court() => "His raft will do. Shelter it with leaves, then call her in."
+    :building if tank.time > 20 * second => "His raft keeps breaking. Try a leaf, or less current."
+    :building => "He's blowing a raft for his eggs. Float some leaves to shelter it."
+    :spawning => "She's laying. He has to catch each egg and tuck it into a bubble."
+    :guarding | :finished => "Each egg needs a minute in the nest. {blame(tank.falls)}"
+  }
+}
+
+// Names whatever has dropped the most eggs.
+pub fn blame(falls: Map<Cause, Int>) -> Text {
+  cause = falls.keys().max_by(cause => falls[cause]) else return ""
+  "{cause.label} caused {falls[cause]} of {falls.values().sum().with_noun("fall", "falls")}."
+}
+
+expect blame(Map()) == ""
+
+expect blame(Map.of_pairs([(Cause.age, 2), (Cause.drip, 9), (Cause.current, 3)]))
+  == "Drips caused 9 of 14 falls."
