@@ -35,6 +35,7 @@ main {
 
 main > header { grid-column: 1 / -1 }
 
+main :is(h2, h3) { font-family: var(--font-heading) }
 h1 { font-size: 1.75rem; font-weight: 500; letter-spacing: 0 }
 
 .stage { display: grid; gap: 0.75rem; align-content: start; min-width: 0 }

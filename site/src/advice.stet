@@ -5,7 +5,7 @@ import ./tank { Tank }
 
 pub fn advise(tank: Tank) -> Text {
   if tank.father.is_hungry() and tank.water.flakes.is_empty() {
-    return "He's hungry, and slowing down. Feed him when no eggs are falling."
+    return "He's hungry, and slowing down. Feed him at the next lull."
   }
 
   if tank.water.is_stale() {

@@ -18,7 +18,7 @@ pub fn draw_eggs(pen: Pen, tank: Tank, pose: Pose) {
       :in_nest(id) => draw_egg(pen, egg, seat_in_bubble(tank, id, seat))
       :in_mouth => draw_egg(pen, egg, seat_in_mouth(tank.father.at, pose, seat))
       :sinking(at) => draw_egg(pen, egg, place(at))
-      :on_bottom(x, _) => draw_egg(pen, egg, (millimeters(x), depth))
+      :on_bottom(x, _) => draw_egg(pen, egg, (millimeters(x), depth + 7.0 * scatter(i, 17)))
       :hatched(at, age) => draw_fry(pen, i, at, seconds(age))
     }
   }
