@@ -36,6 +36,15 @@ pub fn Family.new() -> Family {
 pub fn Family.generation(self) -> Int { @forebears.size + 1 }
 
 pub fn Family.record_brood(edit self, hatched: Int, seed: Int) {
+  // The first result stands, and the line can go on just if an egg hatched.
+  claim if old @brood is none {
+    @brood is some(brood) and brood.hatched == hatched and brood.sons.is_empty() == (hatched <= 0)
+  } else {
+    @brood == old @brood
+  }
+
+  claim @father == old @father and @forebears == old @forebears
+
   if @brood is not none { return }
 
   var rng = random.new(seed), sons = List<Fish>()
@@ -49,6 +58,15 @@ pub fn Family.record_brood(edit self, hatched: Int, seed: Int) {
 }
 
 pub fn Family.hand_over(edit self, son: Fish) {
+  // Any son of this brood takes over, and his father joins the forebears. Nobody else can.
+  claim if old @brood is some(brood) and brood.sons.has(son) {
+    @father == son
+      and @forebears == old @forebears + [Forebear { fish: old @father, hatched: brood.hatched }]
+      and @brood is none
+  } else {
+    identical(self, old self)
+  }
+
   claim identical(self, old self) or takes_after(@father.traits, old @father.traits)
 
   brood = @brood else return
@@ -58,4 +76,8 @@ pub fn Family.hand_over(edit self, son: Fish) {
   @brood = none
 }
 
-pub fn Family.try_again(edit self) { @brood = none }
+pub fn Family.try_again(edit self) {
+  claim @brood is none and @father == old @father and @forebears == old @forebears
+
+  @brood = none
+}
