@@ -33,13 +33,25 @@ pub fn Egg.loose_at(self) -> Point? {
 // Says how an egg may move in one tick without his help. Nothing here lifts it or lets it hover.
 pub spec fn moves_unaided(before: Egg, after: Egg) -> Bool {
   match before.place {
-    :in_nest(_) => after.place == before.place or after.is_hatched()
-    :in_mouth => after.place == :in_mouth
-    :sinking(from) =>
-      after.place is :on_bottom(_, _) or (after.place is :sinking(to) and to.y > from.y)
-    :on_bottom(_, _) =>
-      after.place is :on_bottom(_, _) and (after.is_lost() or not before.is_lost())
+    :in_nest(_) =>
+      after.growth == before.growth + 1 and (after.place == before.place or after.is_hatched())
+    :in_mouth => after == before
+    :sinking(from) => after.growth == before.growth and sinks(from, after)
+    :on_bottom(x, ticks_left) => after.growth == before.growth
+      and after.place is :on_bottom(new_x, now_left)
+      and new_x == x
+      and now_left == max(ticks_left - 1, 0)
     :hatched(_, _) => after.is_hatched()
+  }
+}
+
+// An egg sinks 42 mm a second. Once it gets to the bottom, he has eight seconds to save it.
+spec fn sinks(from: Point, after: Egg) -> Bool {
+  depth = from.y + 42 * mm / second
+  if depth < tank_depth {
+    after.place is :sinking(to) and to.y == depth and to.y > from.y
+  } else {
+    after.place is :on_bottom(_, ticks_left) and ticks_left == 8 * second
   }
 }
 

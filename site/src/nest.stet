@@ -20,6 +20,8 @@ pub type Nest {
   claim every egg in @eggs {
     if egg.place is :in_nest(id) { @bubbles.has(id) }
   }
+  // No egg hatches early, and none is kept waiting.
+  claim every egg in @eggs { egg.is_hatched() == (egg.growth >= incubation) }
   // Neither a bubble nor his mouth is ever overfilled.
   claim every id: Int { @eggs.count(egg => egg.place == :in_nest(id)) <= @size.holds }
   claim @eggs.count(egg => egg.place == :in_mouth) <= mouthful
@@ -57,6 +59,19 @@ pub fn Nest.wear(edit self, id: Int, amount: Int) -> Int? {
     }
   }
 
+  // It pops just when its film runs out, and no other bubble changes.
+  claim (result is not none) == ((old @bubbles).get(id) is some(worn) and worn.film <= amount)
+  claim @bubbles.get(id)
+    == if (old @bubbles).get(id) is some(worn) and worn.film > amount {
+      some(Bubble { ..worn, film: worn.film - amount })
+    } else {
+      none
+    }
+
+  claim every other: Int {
+    other == id or @bubbles.get(other) == (old @bubbles).get(other)
+  }
+
   bubble = @bubbles.get(id) else return none
   if bubble.film > amount {
     @bubbles[id].film -= amount
@@ -91,7 +106,9 @@ pub fn Nest.pick_up(edit self, index: Int, mouth: Point) -> Bool {
 }
 
 pub spec fn is_caught(before: Egg, after: Egg, mouth: Point) -> Bool {
-  before.loose_at() is some(at) and mouth.reaches(at) and after.place == :in_mouth
+  before.loose_at() is some(at)
+    and mouth.reaches(at)
+    and after == Egg { ..before, place: :in_mouth }
 }
 
 // Moves one egg from his mouth to a bubble, if he can reach it and it has room.
@@ -99,9 +116,7 @@ pub fn Nest.tuck(edit self, id: Int, mouth: Point) -> Bool {
   claim @eggs.size == old @eggs.size
   claim every i, egg in old @eggs {
     @eggs[i] == egg
-      or (egg.place == :in_mouth
-        and @eggs[i].place == :in_nest(id)
-        and mouth.reaches(@bubbles[id].at))
+      or (is_tucked(egg, @eggs[i], mouth, old self) and @eggs[i].place == :in_nest(id))
   }
 
   bubble = @bubbles.get(id) else return false
@@ -109,6 +124,14 @@ pub fn Nest.tuck(edit self, id: Int, mouth: Point) -> Bool {
   index = @eggs.find_where(egg => egg.place == :in_mouth) else return false
   @eggs[index].place = :in_nest(id)
   true
+}
+
+pub spec fn is_tucked(before: Egg, after: Egg, mouth: Point, nest: Nest) -> Bool {
+  before.place == :in_mouth
+    and after.growth == before.growth
+    and after.place is :in_nest(id)
+    and nest.bubbles.get(id) is some(bubble)
+    and mouth.reaches(bubble.at)
 }
 
 // Lets a tick pass for every egg, and hatches those that have had long enough in the nest.

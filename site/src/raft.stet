@@ -1,5 +1,4 @@
 // How bubbles float, cling, age and pop.
-import ./egg { Egg }
 import ./nest { Nest }
 import ./shelter { Shelter }
 import ./space { Point, mm, second, tank_width }
@@ -20,10 +19,16 @@ const natural_wear = 100
 // He couldn't reach a bubble that was piled higher than this above the water.
 const greatest_height = 11 * mm
 
-// Says that the only thing to have happened to the eggs is that some fell out of the nest.
-pub spec fn only_dropped(before: [Egg], after: [Egg]) -> Bool {
-  after.size == before.size and every i, egg in before {
-    after[i] == egg or (egg.place is :in_nest(_) and after[i].place is :sinking(_))
+// Says that no bubble has appeared, and that the only thing to have happened to the eggs is that
+// those whose bubbles have gone are sinking.
+pub spec fn only_dropped(before: Nest, after: Nest) -> Bool {
+  none_appeared = every id, _ in after.bubbles { before.bubbles.has(id) }
+  none_appeared and after.eggs.size == before.eggs.size and every i, egg in before.eggs {
+    if egg.place is :in_nest(id) and not after.bubbles.has(id) {
+      after.eggs[i].place is :sinking(_) and after.eggs[i].growth == egg.growth
+    } else {
+      after.eggs[i] == egg
+    }
   }
 }
 
@@ -93,10 +98,12 @@ pub fn wear_at(x: Int, size: BubbleSize, shelter: Shelter, staleness: Int) -> (I
 
 // Ages every bubble by a tick, and returns those that popped.
 pub fn age(edit nest: Nest, shelter: Shelter, staleness: Int) -> List<Pop> {
-  claim only_dropped(old nest.eggs, nest.eggs)
+  claim only_dropped(old nest, nest)
 
   var pops = List<Pop>()
   for id, bubble in copy nest.bubbles {
+    invariant only_dropped(old nest, nest)
+
     (amount, cause) = wear_at(bubble.at.x, nest.size, shelter, staleness)
     if nest.wear(id, amount) is some(eggs) { pops.push(Pop { at: bubble.at, cause, eggs }) }
   }
@@ -106,11 +113,13 @@ pub fn age(edit nest: Nest, shelter: Shelter, staleness: Int) -> List<Pop> {
 
 // Lands a drip from the lid at x, and returns the bubbles that it burst.
 pub fn splash(edit nest: Nest, shelter: Shelter, x: Int) -> List<Pop> {
-  claim only_dropped(old nest.eggs, nest.eggs)
+  claim only_dropped(old nest, nest)
 
   var pops = List<Pop>()
   if shelter.is_roofed(x) { return pops }
   for id, bubble in copy nest.bubbles {
+    invariant only_dropped(old nest, nest)
+
     is_hit = (bubble.at.x - x).abs() <= nest.size.radius + nest.size.splash
     if not is_hit or shelter.is_roofed(bubble.at.x) { continue }
     if nest.wear(id, bubble.film) is some(eggs) {

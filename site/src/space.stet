@@ -19,6 +19,10 @@ pub fn Point.distance_to(self, other: Point) -> Int {
 
 // Says whether a fish whose mouth is here can touch something without swimming.
 pub fn Point.reaches(self, other: Point) -> Bool {
+  // The claims about his help all rest on this, so it has one of its own.
+  claim result
+    == (@x - 14 * mm <= other.x <= @x + 14 * mm and @y - 14 * mm <= other.y <= @y + 14 * mm)
+
   (other.x - @x).abs() <= 14 * mm and (other.y - @y).abs() <= 14 * mm
 }
 

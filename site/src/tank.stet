@@ -1,10 +1,10 @@
 // One father and one brood, from his first bubble to the last egg.
 import random { Rng }
 import ./drips { Drip }
-import ./egg { Egg }
+import ./egg_rules { is_newly_laid, may_become }
 import ./father { Father, climbing_speed }
 import ./jobs { Errand }
-import ./nest { Bubble, Nest, fresh_film, is_caught }
+import ./nest { Bubble, Nest, fresh_film, is_caught, is_tucked }
 import ./raft { Cause, Pop, only_dropped }
 import ./shelter { Shelter }
 import ./space { Point, mm, second, tank_width }
@@ -56,12 +56,16 @@ pub fn Tank.raft_percent(self) -> Int { min(@nest.bubbles.size * 100 / @traits.s
 pub fn Tank.can_court(self) -> Bool { @courted_at is none and @raft_percent() >= 50 }
 
 pub fn Tank.court(edit self) {
+  claim identical(self, Tank { ..old self, courted_at: @courted_at })
+
   if @can_court() { @courted_at = @time }
 }
 
 pub fn Tank.time_since_courting(self) -> Int? { @courted_at.map(start => @time - start) }
 
 pub fn Tank.feed(edit self, shelter: Shelter) {
+  claim identical(self, Tank { ..old self, water: @water })
+
   @water.feed(shelter.open_water_near(tank_width / 2))
 }
 
@@ -75,7 +79,17 @@ pub fn Tank.next_errand(self) -> Errand { jobs.choose(@father, @errands(), @post
 pub fn Tank.tick(edit self, shelter: Shelter) {
   // No egg vanishes, and none stays up or comes back up unless he reaches it.
   claim @nest.eggs.size >= old @nest.eggs.size
-  claim every i, egg in old @nest.eggs { may_become(egg, @nest.eggs[i], old @father.at) }
+  claim every i, egg in old @nest.eggs {
+    may_become(egg, @nest.eggs[i], old @father.at, old @nest, @nest)
+  }
+
+  // She lays one egg at a time, only once she's been brought in, and never more than her clutch.
+  claim if @nest.eggs.size > old @nest.eggs.size {
+    @nest.eggs.size == old @nest.eggs.size + 1
+      and @nest.eggs.size <= clutch
+      and old @courted_at is not none
+      and is_newly_laid(@nest.eggs[old @nest.eggs.size])
+  }
 
   // When he needs air he goes up for it, whatever else is happening.
   claim if old @father.needs_air() {
@@ -91,22 +105,14 @@ pub fn Tank.tick(edit self, shelter: Shelter) {
   @spawn()
 }
 
-spec fn may_become(before: Egg, after: Egg, mouth: Point) -> Bool {
-  is_caught(before, after, mouth) or match before.place {
-    :in_nest(_) => after.place == before.place or after.place is :sinking(_) | :hatched(_, _)
-    :in_mouth => after.place is not :on_bottom(_, _)
-    :sinking(from) =>
-      after.place is :on_bottom(_, _) or (after.place is :sinking(to) and to.y > from.y)
-    :on_bottom(_, _) => if before.is_lost() {
-      after.is_lost()
-    } else {
-      after.place is :on_bottom(_, _)
-    }
-    :hatched(_, _) => after.is_hatched()
-  }
-}
-
 fn Tank.move_father(edit self, shelter: Shelter) {
+  claim @nest.eggs.size == old @nest.eggs.size
+  claim every i, egg in old @nest.eggs {
+    @nest.eggs[i] == egg
+      or is_caught(egg, @nest.eggs[i], old @father.at)
+      or is_tucked(egg, @nest.eggs[i], old @father.at, old @nest)
+  }
+
   @errand = @next_errand()
   if @errand.job == :breathe {
     @father.go_up_for_air(shelter, @water.staleness())
@@ -156,11 +162,13 @@ fn Tank.blow(edit self) {
 }
 
 fn Tank.weather_raft(edit self, shelter: Shelter) {
-  claim only_dropped(old @nest.eggs, @nest.eggs)
+  claim only_dropped(old @nest, @nest)
 
   raft.float(edit @nest, shelter)
   var pops = raft.age(edit @nest, shelter, @water.staleness())
   for x in drips.tick(edit @drips, edit @rng) {
+    invariant only_dropped(old @nest, @nest)
+
     pops.append(raft.splash(edit @nest, shelter, x))
     @stir(:splash, Point { x })
   }
