@@ -3,6 +3,7 @@ import ./father { Father }
 import ./nest { Nest, mouthful }
 import ./space { Point, mm, second, tank_depth }
 import ./water { Flake }
+import ./egg { Egg }
 
 pub table Job | label: Str {
   breathe     | "Breathe"
@@ -52,16 +53,61 @@ pub fn pull_of(job: Job, father: Father, errands: [Errand]) -> Int {
   max(appeals.max() else 0, 0) / (10 * mm)
 }
 
+// Says where a job is waiting to be done for one egg, bubble or flake, or none if it isn't.
+pub spec fn waiting_at(
+  job: Job,
+  subject: Int,
+  father: Father,
+  nest: Nest,
+  flakes: [Flake],
+  spot: Int,
+) -> Point? {
+  match job {
+    :catch_egg if nest.carried() < mouthful => match (try nest.eggs.get(subject)).place {
+      :sinking(at) => at
+      else => none
+    }
+    :rescue_egg if nest.carried() < mouthful => match (try nest.eggs.get(subject)).place {
+      :on_bottom(x, ticks_left) if ticks_left > 0 => Point { x, y: tank_depth }
+      else => none
+    }
+    :tuck_egg if nest.carried() > 0 and nest.held_by(subject) < nest.size.holds =>
+      nest.bubbles.get(subject)?.at
+    :mend if subject == 0 and nest.bubbles.size < nest.size.raft => Point { x: spot, y: 50 * mm }
+    :eat if father.belly_percent() <= 90 => flakes.get(subject)?.at
+    else => none
+  }
+}
+
 // Lists all that he could do now, apart from breathing. `spot` is where he means to build next.
 pub fn errands(father: Father, nest: Nest, flakes: [Flake], spot: Int) -> List<Errand> {
+  // Each errand leads to a job that's waiting, and no such job is left out.
+  claim every errand in result {
+    waiting_at(errand.job, errand.subject, father, nest, flakes, spot) == errand.at
+  }
+
+  claim every job: Job {
+    every subject: Int {
+      waiting_at(job, subject, father, nest, flakes, spot) is none or lists(result, job, subject)
+    }
+  }
+
   retrievals(nest) + tuckings(nest) + repairs(nest, spot) + meals(father, flakes)
+}
+
+spec fn lists(found: [Errand], job: Job, subject: Int) -> Bool {
+  any errand in found { errand.job == job and errand.subject == subject }
 }
 
 // A loose egg grows more urgent as it falls, and as its time on the bottom runs out.
 fn retrievals(nest: Nest) -> List<Errand> {
+  claim nest.carried() == mouthful or every i, egg in nest.eggs { sends_for(result, egg, i) }
+
   var found = List<Errand>()
   if nest.carried() == mouthful { return found }
   for subject, egg in nest.eggs {
+    invariant every i in 0..subject { sends_for(found, nest.eggs[i], i) }
+
     at = egg.loose_at() else continue
     if egg.place is :on_bottom(_, ticks_left) {
       found.push(Errand { job: :rescue_egg, at, urgency: 88 - ticks_left / second, subject })
@@ -73,7 +119,19 @@ fn retrievals(nest: Nest) -> List<Errand> {
   found
 }
 
+spec fn sends_for(found: [Errand], egg: Egg, subject: Int) -> Bool {
+  match egg.place {
+    :sinking(_) => lists(found, :catch_egg, subject)
+    :on_bottom(_, ticks_left) if ticks_left > 0 => lists(found, :rescue_egg, subject)
+    else => true
+  }
+}
+
 fn tuckings(nest: Nest) -> List<Errand> {
+  claim nest.carried() == 0 or every id, _ in nest.bubbles {
+    if nest.has_room_in(id) { lists(result, :tuck_egg, id) }
+  }
+
   carried = nest.carried()
   if carried == 0 { return [] }
   nest.bubbles.filter((id, _) => nest.has_room_in(id)).map((subject, bubble) => {
@@ -91,6 +149,8 @@ fn repairs(nest: Nest, spot: Int) -> List<Errand> {
 }
 
 fn meals(father: Father, flakes: [Flake]) -> List<Errand> {
+  claim father.belly_percent() > 90 or every i in 0..flakes.size { lists(result, :eat, i) }
+
   hunger = 100 - father.belly_percent()
   if hunger < 10 { return [] }
   List.filled_by(flakes.size, subject => {

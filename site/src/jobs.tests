@@ -37,6 +37,13 @@ test "a deeper egg is more urgent, and a lost one is left alone" {
   expect jobs_for(brood) == [(:mend, 60)]
 }
 
+test "an egg on the bottom grows more urgent as its time runs out" {
+  var brood = Nest(:fine)
+  brood.lay(Point { y: tank_depth })
+  for _ in 0..8 * second { brood.age_eggs(0) }
+  expect jobs_for(brood) == [(:rescue_egg, 88), (:mend, 60)]
+}
+
 test "with a full mouth he catches no more, and needs a bubble above all" {
   var brood = Nest(:huge)
   for i in 0..5 {
