@@ -19,7 +19,7 @@ pub spec fn may_become(before: Egg, after: Egg, mouth: Point, was: Nest, now: Ne
 }
 
 // An egg in a bubble grows, and hatches after a minute. It only falls if that bubble has gone.
-spec fn is_brooded(before: Egg, after: Egg, id: Int, now: Nest) -> Bool {
+pub spec fn is_brooded(before: Egg, after: Egg, id: Int, now: Nest) -> Bool {
   after.growth == before.growth + 1
     and if after.growth >= 60 * second {
       after.place is :hatched(_, _)

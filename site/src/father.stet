@@ -20,6 +20,7 @@ pub type Father {
   pause: Int = 0,
 }
   claim 0 <= @at.x <= tank_width and 0 <= @at.y <= tank_depth
+  claim 0 <= @belly <= full_belly
   // He never runs out of air, because he always has enough to reach the surface.
   claim 0 < @air <= full_breath and @air * climbing_speed > @at.y
 
@@ -48,6 +49,13 @@ pub fn Father.swim_toward(edit self, target: Point) {
   @at = inside_tank(@at.moved(@velocity.x, @velocity.y.clamp(-top_speed, top_speed)))
   @air -= 1
   @digest()
+}
+
+// This lets a claim say that he swam.
+pub fn Father.after_swimming(self, target: Point) -> Father {
+  var father = self
+  if not father.needs_air() { father.swim_toward(target) }
+  father
 }
 
 // Spends a tick going up for air. He makes for open water, but at his last gasp he'll push up

@@ -41,3 +41,34 @@ test "hunger weakens him, and two flakes restore him" {
   for _ in 0..2 { father.eat_flake() }
   expect not father.is_hungry() and father.vigor() == 100
 }
+
+type Across = Int where 0 <= it <= tank_width
+type Depth = Int where 0 <= it <= tank_depth
+
+// Returns the ticks that he takes to get within reach of the target.
+fn time_to_reach(take father: Father, target: Point) -> Int {
+  var ticks = 0
+  while not father.at.reaches(target) {
+    expect not father.needs_air()
+    father.swim_toward(target)
+    ticks += 1
+  }
+
+  ticks
+}
+
+test "even starving, he gets anywhere on one breath" (from: (Across, Depth), to: (Across, Depth)) {
+  father = Father { at: Point { x: from.0, y: from.1 }, belly: 0 }
+
+  // The top of a raft is out of the water.
+  target = Point { x: to.0, y: each(to.1, -11 * mm) }
+  expect time_to_reach(father, target) < 12 * second
+}
+
+test "he swims 220 mm a second when he's fed, and 88 when he's starving" {
+  (belly, millimeters) = each((full_belly, 3 * 220), (0, 3 * 88))
+  ticks = time_to_reach(Father { at: Point {}, belly }, Point { x: millimeters * mm })
+
+  // He takes a moment to get up to speed.
+  expect 3 * second <= ticks <= 3 * second + second / 4
+}

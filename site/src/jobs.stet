@@ -30,6 +30,8 @@ pub fn choose(father: Father, errands: [Errand], post: Point) -> Errand {
       and every other in errands { other.appeal(father.at) <= result.appeal(father.at) }
   }
 
+  claim if not father.needs_air() and errands.is_empty() { result.job == :watch }
+
   // However urgency and distance are weighed, he never passes over an errand that wins on both.
   claim father.needs_air() or not any other in errands {
     other.urgency > result.urgency

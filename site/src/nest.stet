@@ -14,8 +14,10 @@ pub type Nest {
   pub readonly size: BubbleSize,
   pub readonly bubbles: Map<Int, Bubble> = Map(),
   pub readonly eggs: List<Egg> = [],
-  next_id: Int = 0,
+  pub readonly next_id: Int = 0,
 }
+  // A new bubble never takes the place of another.
+  claim every id, _ in @bubbles { id < @next_id }
   // Every egg in the nest is held by a bubble that's still there.
   claim every egg in @eggs {
     if egg.place is :in_nest(id) { @bubbles.has(id) }
@@ -36,6 +38,7 @@ pub fn Nest.has_room_in(self, id: Int) -> Bool { @held_by(id) < @size.holds }
 
 pub fn Nest.add_bubble(edit self, bubble: Bubble) {
   claim @eggs == old @eggs
+  claim @bubbles.size == old @bubbles.size + 1 and @bubbles.get(old @next_id) == bubble
 
   @bubbles[@next_id] = bubble
   @next_id += 1
@@ -98,6 +101,11 @@ pub fn Nest.lay(edit self, at: Point) {
 pub fn Nest.pick_up(edit self, index: Int, mouth: Point) -> Bool {
   claim @eggs.size == old @eggs.size
   claim every i, egg in old @eggs { @eggs[i] == egg or is_caught(egg, @eggs[i], mouth) }
+  claim result
+    == (old @carried() < mouthful
+      and (old @eggs).get(index)?.loose_at() is some(loose)
+      and mouth.reaches(loose))
+  claim if result { @eggs[index].place == :in_mouth }
 
   at = @eggs.get(index)?.loose_at() else return false
   if not mouth.reaches(at) or @carried() >= mouthful { return false }
@@ -117,6 +125,15 @@ pub fn Nest.tuck(edit self, id: Int, mouth: Point) -> Bool {
   claim every i, egg in old @eggs {
     @eggs[i] == egg
       or (is_tucked(egg, @eggs[i], mouth, old self) and @eggs[i].place == :in_nest(id))
+  }
+
+  claim result
+    == (old @carried() > 0
+      and old @has_room_in(id)
+      and @bubbles.get(id) is some(target)
+      and mouth.reaches(target.at))
+  claim if result {
+    any i, egg in old @eggs { egg.place == :in_mouth and @eggs[i].place == :in_nest(id) }
   }
 
   bubble = @bubbles.get(id) else return false

@@ -1,10 +1,10 @@
 // One father and one brood, from his first bubble to the last egg.
 import random { Rng }
 import ./drips { Drip }
-import ./egg_rules { is_newly_laid, may_become }
+import ./egg_rules { is_brooded, is_newly_laid, may_become }
 import ./father { Father, climbing_speed }
 import ./jobs { Errand }
-import ./nest { Bubble, Nest, fresh_film, is_caught, is_tucked }
+import ./nest { Bubble, Nest, fresh_film, is_caught, is_tucked, mouthful }
 import ./raft { Cause, Pop, only_dropped }
 import ./shelter { Shelter }
 import ./space { Point, mm, second, tank_width }
@@ -96,6 +96,26 @@ pub fn Tank.tick(edit self, shelter: Shelter) {
     @errand.job == :breathe and @father.at.y == max(old @father.at.y - climbing_speed, 0)
   }
 
+  // Otherwise he takes the errand with the most urgency less distance, and gets on with it.
+  claim if not old @father.needs_air() {
+    is_best_of(old @errands(), @errand, old @father.at) and carries_out(old self, self)
+  }
+
+  // That's the job that the page said was on his mind.
+  claim @errand.job == old @next_errand().job
+
+  // He never idles while there's an egg to save and room for it in his mouth.
+  claim if @errand.job == :watch and old @nest.carried() < mouthful {
+    every egg in old @nest.eggs { egg.loose_at() is none }
+  }
+
+  prove every i, egg in @nest.eggs {
+    if @nest.carried() < mouthful and egg.loose_at() is not none {
+      jobs.waiting_at(:catch_egg, i, @father, @nest, @water.flakes, @next_spot) is not none
+        or jobs.waiting_at(:rescue_egg, i, @father, @nest, @water.flakes, @next_spot) is not none
+    }
+  }
+
   @time += 1
   @ripples.retain(ripple => @time - ripple.time < second)
   @move_father(shelter)
@@ -103,6 +123,28 @@ pub fn Tank.tick(edit self, shelter: Shelter) {
   @weather_raft(shelter)
   @water.tick(shelter.flow)
   @spawn()
+}
+
+spec fn is_best_of(errands: [Errand], chosen: Errand, from: Point) -> Bool {
+  if errands.is_empty() { return chosen.job == :watch }
+  errands.has(chosen) and every other in errands { other.appeal(from) <= chosen.appeal(from) }
+}
+
+// He swims toward his errand until it's in reach and his mouth is free, and then the job gets done.
+spec fn carries_out(before: Tank, after: Tank) -> Bool {
+  errand = after.errand
+  swims = after.father == before.father.after_swimming(errand.at)
+  if not before.father.is_ready() or not before.father.at.reaches(errand.at) { return swims }
+  match errand.job {
+    :catch_egg | :rescue_egg => after.nest.eggs.get(errand.subject)?.place == :in_mouth
+    :tuck_egg => any i, egg in before.nest.eggs {
+      egg.place == :in_mouth and is_brooded(egg, after.nest.eggs[i], errand.subject, after.nest)
+    }
+    :mend => after.nest.next_id > before.nest.next_id
+    :eat => after.father.belly_percent() > before.father.belly_percent()
+    :watch => swims
+    :breathe => false
+  }
 }
 
 fn Tank.move_father(edit self, shelter: Shelter) {

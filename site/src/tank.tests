@@ -1,5 +1,7 @@
 import ./helpers { shelter_of }
+import ./jobs { Job }
 import ./shelter { Flow, Plant }
+import ./space { tank_depth }
 import ./traits { BubbleSize, Shape, Site }
 
 const fine_mound = Traits { size: :fine, site: :middle, shape: :mound }
@@ -82,4 +84,21 @@ test "every kind of father sees a brood to its end, under a keeper who acts at r
   tank = raised(inherited, shelter_of(Flow.all[rng.below(4)], leaves), seed, rng.chance(0.5))
   expect tank.stage() == :finished
   expect tank.nest.bubbles.all((_, bubble) => bubble.at.y.abs() < 100 * mm)
+}
+
+test "he brings an egg up to the raft, whether it's sinking or on the sand" {
+  (depth, retrieval) = each((100 * mm, Job.catch_egg), (tank_depth, Job.rescue_egg))
+  var tank = courted(huge_twins, 1), done = List<Job>()
+
+  // No other eggs come, and he starts on a full breath, so nothing should interrupt him.
+  tank.courted_at = none
+  tank.father = Father()
+  tank.nest.lay(Point { x: 450 * mm, y: depth })
+  tank.nest.age_eggs(0)
+  while tank.nest.census().in_nest == 0 and tank.time < 60 * second {
+    tank.tick(Shelter())
+    if done.last() != tank.errand.job { done.push(tank.errand.job) }
+  }
+
+  expect done == [retrieval, :tuck_egg] and tank.nest.census().in_nest == 1
 }
