@@ -26,7 +26,12 @@ pub type Father {
 
 pub fn Father.new() -> Father { Father { at: Point { x: 420 * mm, y: 150 * mm } } }
 
-pub fn Father.needs_air(self) -> Bool { (@air - spare_air) * climbing_speed <= @at.y }
+pub fn Father.needs_air(self) -> Bool {
+  // He never leaves it past his last three seconds, and never stops work with six still in hand.
+  claim if result { @air < 6 * second } else { @air > 3 * second }
+
+  (@air - spare_air) * climbing_speed <= @at.y
+}
 
 pub fn Father.air_percent(self) -> Int { @air * 100 / full_breath }
 
@@ -39,7 +44,13 @@ pub fn Father.vigor(self) -> Int { min(40 + @belly_percent() * 2, 100) }
 
 pub fn Father.is_ready(self) -> Bool { @pause == 0 }
 
-pub fn Father.pause_for(edit self, ticks: Int) { @pause = ticks }
+// Spends a tick on a job that keeps his mouth busy for a while.
+pub fn Father.pause_for(edit self, ticks: Int) {
+  proved require not @needs_air()
+
+  @air -= 1
+  @pause = ticks
+}
 
 // Spends a tick swimming toward something other than air.
 pub fn Father.swim_toward(edit self, target: Point) {
@@ -88,7 +99,7 @@ pub fn Father.eat_flake(edit self) {
   proved require not @needs_air()
 
   @belly = min(@belly + full_belly / 6, full_belly)
-  @pause = second * 3 / 4
+  @pause_for(second * 3 / 4)
 }
 
 // He slows as he arrives, and eases into each change of course.

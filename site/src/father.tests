@@ -72,3 +72,19 @@ test "he swims 220 mm a second when he's fed, and 88 when he's starving" {
   // He takes a moment to get up to speed.
   expect 3 * second <= ticks <= 3 * second + second / 4
 }
+
+test "a tick spent eating or handling an egg costs air like any other" {
+  var father = Father()
+  father.eat_flake()
+  father.pause_for(second / 5)
+  expect father.air == full_breath - 2
+}
+
+test "his mouth is free again half a second after a puff" {
+  var father = Father()
+  father.puff()
+  for _ in 0..second / 2 - 2 { father.swim_toward(father.at) }
+  expect not father.is_ready()
+  father.swim_toward(father.at)
+  expect father.is_ready()
+}

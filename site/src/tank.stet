@@ -3,7 +3,7 @@ import random { Rng }
 import ./drips { Drip }
 import ./egg_rules { is_brooded, is_newly_laid, may_become }
 import ./father { Father, climbing_speed }
-import ./jobs { Errand }
+import ./jobs { Errand, Job }
 import ./nest { Bubble, Nest, fresh_film, is_caught, is_tucked, mouthful }
 import ./raft { Cause, Pop, only_dropped }
 import ./shelter { Shelter }
@@ -74,6 +74,10 @@ pub fn Tank.errands(self) -> List<Errand> {
   jobs.errands(@father, @nest, @water.flakes, @next_spot)
 }
 
+spec fn Tank.waiting_at(self, job: Job, subject: Int) -> Point? {
+  jobs.waiting_at(job, subject, @father, @nest, @water.flakes, @next_spot)
+}
+
 pub fn Tank.next_errand(self) -> Errand { jobs.choose(@father, @errands(), @post()) }
 
 pub fn Tank.tick(edit self, shelter: Shelter) {
@@ -96,10 +100,13 @@ pub fn Tank.tick(edit self, shelter: Shelter) {
     @errand.job == :breathe and @father.at.y == max(old @father.at.y - climbing_speed, 0)
   }
 
-  // Otherwise he takes the errand with the most urgency less distance, and gets on with it.
-  claim if not old @father.needs_air() {
-    is_best_of(old @errands(), @errand, old @father.at) and carries_out(old self, self)
-  }
+  // Every tick costs him air, unless he takes a good breath at the surface. Since his air never
+  // runs out, he has to keep coming up.
+  claim @father.air < old @father.air or (@father.at.y == 0 and @father.air >= 12 * second)
+
+  // With air to spare, he takes the errand with the most appeal, and gets on with it.
+  claim old @father.needs_air() or is_best_of(old @errands(), @errand, old @father.at)
+  claim old @father.needs_air() or carries_out(old self, self)
 
   // That's the job that the page said was on his mind.
   claim @errand.job == old @next_errand().job
@@ -111,16 +118,17 @@ pub fn Tank.tick(edit self, shelter: Shelter) {
 
   prove every i, egg in @nest.eggs {
     if @nest.carried() < mouthful and egg.loose_at() is not none {
-      jobs.waiting_at(:catch_egg, i, @father, @nest, @water.flakes, @next_spot) is not none
-        or jobs.waiting_at(:rescue_egg, i, @father, @nest, @water.flakes, @next_spot) is not none
+      @waiting_at(:catch_egg, i) is not none or @waiting_at(:rescue_egg, i) is not none
     }
   }
 
   @time += 1
   @ripples.retain(ripple => @time - ripple.time < second)
   @move_father(shelter)
+  prove old @father.needs_air() or carries_out(old self, self)
   @nest.age_eggs(shelter.flow.strength / 3)
   @weather_raft(shelter)
+  prove old @father.needs_air() or carries_out(old self, self)
   @water.tick(shelter.flow)
   @spawn()
 }
@@ -138,7 +146,10 @@ spec fn carries_out(before: Tank, after: Tank) -> Bool {
   match errand.job {
     :catch_egg | :rescue_egg => after.nest.eggs.get(errand.subject)?.place == :in_mouth
     :tuck_egg => any i, egg in before.nest.eggs {
-      egg.place == :in_mouth and is_brooded(egg, after.nest.eggs[i], errand.subject, after.nest)
+      now = after.nest.eggs[i]
+      egg.place == :in_mouth
+        and (now.place == :in_nest(errand.subject)
+          or is_brooded(egg, now, errand.subject, after.nest))
     }
     :mend => after.nest.next_id > before.nest.next_id
     :eat => after.father.belly_percent() > before.father.belly_percent()
@@ -154,6 +165,9 @@ fn Tank.move_father(edit self, shelter: Shelter) {
       or is_caught(egg, @nest.eggs[i], old @father.at)
       or is_tucked(egg, @nest.eggs[i], old @father.at, old @nest)
   }
+
+  claim @father.air < old @father.air or (@father.at.y == 0 and @father.air >= 12 * second)
+  claim old @father.needs_air() or carries_out(old self, self)
 
   @errand = @next_errand()
   if @errand.job == :breathe {
@@ -174,7 +188,9 @@ fn Tank.post(self) -> Point {
 }
 
 fn Tank.work(edit self) {
-  proved require not @father.needs_air()
+  proved require not @father.needs_air() and @father.at.reaches(@errand.at)
+  proved require @errand.job == :watch or @waiting_at(@errand.job, @errand.subject) == @errand.at
+  claim @father.air < old @father.air
 
   (subject, mouth) = (@errand.subject, @father.at)
   match @errand.job {
@@ -231,6 +247,8 @@ pub fn Tank.spawning_place(self) -> Point { Point { x: @traits.site.x, y: 135 * 
 
 // She takes as long as the gap between two batches to arrive, and lays each batch an egg at a time.
 fn Tank.spawn(edit self) {
+  claim every i, egg in old @nest.eggs { @nest.eggs.get(i) == egg }
+
   elapsed = @time_since_courting() else return
   laid = @nest.eggs.size
   due = (1 + laid / eggs_in_a_batch) * time_between_batches + laid % eggs_in_a_batch * second / 10

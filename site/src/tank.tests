@@ -1,5 +1,4 @@
 import ./helpers { shelter_of }
-import ./jobs { Job }
 import ./shelter { Flow, Plant }
 import ./space { tank_depth }
 import ./traits { BubbleSize, Shape, Site }
