@@ -46,6 +46,14 @@ pub fn Nest.add_bubble(edit self, bubble: Bubble) {
 
 pub fn Nest.move_bubble(edit self, id: Int, to: Point) {
   claim @eggs == old @eggs
+  claim every other: Int {
+    @bubbles.get(other)
+      == if other == id and (old @bubbles).get(id) is some(moved) {
+        some(Bubble { ..moved, at: to })
+      } else {
+        (old @bubbles).get(other)
+      }
+  }
 
   if edit @bubbles.get(id) is some(bubble) { bubble.at = to }
 }

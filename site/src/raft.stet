@@ -32,13 +32,36 @@ pub spec fn only_dropped(before: Nest, after: Nest) -> Bool {
   }
 }
 
+// Says that every bubble that's left has lost at least this much film.
+pub spec fn has_thinned(before: Nest, after: Nest, amount: Int) -> Bool {
+  every id, bubble in before.bubbles {
+    if after.bubbles.get(id) is some(left) { left.film <= bubble.film - amount }
+  }
+}
+
+// Says that a bubble here is between the panes, and isn't piled up beyond his reach.
+spec fn is_in_bounds(at: Point) -> Bool { 0 <= at.x <= tank_width and at.y >= -14 * mm }
+
+spec fn all_in_bounds(nest: Nest) -> Bool {
+  every _, bubble in nest.bubbles { is_in_bounds(bubble.at) }
+}
+
 // Moves every bubble for one tick.
 pub fn float(edit nest: Nest, shelter: Shelter) {
   claim nest.eggs == old nest.eggs
+  claim every id: Int {
+    nest.bubbles.get(id)?.film == (old nest).bubbles.get(id)?.film
+  }
+
+  claim all_in_bounds(nest)
 
   radius = nest.size.radius
   centers = nest.bubbles.map((_, bubble) => bubble.at)
   for i, id in nest.bubbles.keys() {
+    invariant every done in (old nest).bubbles.keys()[..i] {
+      nest.bubbles.get(done) is some(bubble) and is_in_bounds(bubble.at)
+    }
+
     at = centers[i]
     (pull, neighbors) = cling(at, centers, radius)
     carry = if shelter.is_covered(at.x) { 0 } else { drift(at, nest.size, neighbors, shelter) }
@@ -82,6 +105,8 @@ fn lift(at: Point, radius: Int, shelter: Shelter) -> Int {
 // Returns how much film a bubble at x loses in a tick, and what takes the most of it. `staleness`
 // is a percentage.
 pub fn wear_at(x: Int, size: BubbleSize, shelter: Shelter, staleness: Int) -> (Int, Cause) {
+  claim if x <= tank_width { result.0 > 0 }
+
   by_current = shelter.current_at(x) * size.drag * 2
   by_water = max(staleness - 40, 0) * 8
   total = natural_wear + by_current + by_water
@@ -99,10 +124,19 @@ pub fn wear_at(x: Int, size: BubbleSize, shelter: Shelter, staleness: Int) -> (I
 // Ages every bubble by a tick, and returns those that popped.
 pub fn age(edit nest: Nest, shelter: Shelter, staleness: Int) -> List<Pop> {
   claim only_dropped(old nest, nest)
+  claim if all_in_bounds(old nest) { has_thinned(old nest, nest, 1) }
 
   var pops = List<Pop>()
-  for id, bubble in copy nest.bubbles {
+  bubbles = copy nest.bubbles
+  for id, bubble in bubbles {
     invariant only_dropped(old nest, nest)
+    invariant every other, was in old nest.bubbles {
+      if _rest.has(other) {
+        nest.bubbles.get(other) == was
+      } else if is_in_bounds(was.at) and nest.bubbles.get(other) is some(left) {
+        left.film < was.film
+      }
+    }
 
     (amount, cause) = wear_at(bubble.at.x, nest.size, shelter, staleness)
     if nest.wear(id, amount) is some(eggs) { pops.push(Pop { at: bubble.at, cause, eggs }) }
@@ -114,6 +148,7 @@ pub fn age(edit nest: Nest, shelter: Shelter, staleness: Int) -> List<Pop> {
 // Lands a drip from the lid at x, and returns the bubbles that it burst.
 pub fn splash(edit nest: Nest, shelter: Shelter, x: Int) -> List<Pop> {
   claim only_dropped(old nest, nest)
+  claim has_thinned(old nest, nest, 0)
 
   var pops = List<Pop>()
   if shelter.is_roofed(x) { return pops }

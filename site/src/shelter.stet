@@ -73,6 +73,8 @@ pub fn Shelter.is_steeped(self, x: Int) -> Bool {
 
 // Returns the current's strength, from 0 to 100. It falls by half on its way across the tank.
 pub fn Shelter.current_at(self, x: Int) -> Int {
+  claim if x <= tank_width { result >= 0 }
+
   var current = @flow.strength * (2 * tank_width - x) / (2 * tank_width)
   for leaf in @leaves {
     if leaf.plant == :frogbit and leaf.x - leaf.plant.reach <= x <= leaf.x + lee_length {

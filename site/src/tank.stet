@@ -5,7 +5,7 @@ import ./egg_rules { is_brooded, is_newly_laid, may_become }
 import ./father { Father, climbing_speed }
 import ./jobs { Errand, Job }
 import ./nest { Bubble, Nest, fresh_film, is_caught, is_tucked, mouthful }
-import ./raft { Cause, Pop, only_dropped }
+import ./raft { Cause, Pop, has_thinned, only_dropped }
 import ./shelter { Shelter }
 import ./space { Point, mm, second, tank_width }
 import ./traits { Traits }
@@ -95,6 +95,9 @@ pub fn Tank.tick(edit self, shelter: Shelter) {
       and is_newly_laid(@nest.eggs[old @nest.eggs.size])
   }
 
+  // Every bubble ages, however it's sheltered.
+  claim has_thinned(old @nest, @nest, 1)
+
   // When he needs air he goes up for it, whatever else is happening.
   claim if old @father.needs_air() {
     @errand.job == :breathe and @father.at.y == max(old @father.at.y - climbing_speed, 0)
@@ -134,6 +137,8 @@ pub fn Tank.tick(edit self, shelter: Shelter) {
 }
 
 spec fn is_best_of(errands: [Errand], chosen: Errand, from: Point) -> Bool {
+  opaque
+
   if errands.is_empty() { return chosen.job == :watch }
   errands.has(chosen) and every other in errands { other.appeal(from) <= chosen.appeal(from) }
 }
@@ -168,6 +173,8 @@ fn Tank.move_father(edit self, shelter: Shelter) {
 
   claim @father.air < old @father.air or (@father.at.y == 0 and @father.air >= 12 * second)
   claim old @father.needs_air() or carries_out(old self, self)
+  claim old @father.needs_air() or is_best_of(old @errands(), @errand, old @father.at)
+  claim every id, bubble in old @nest.bubbles { @nest.bubbles.get(id) == bubble }
 
   @errand = @next_errand()
   if @errand.job == :breathe {
@@ -209,6 +216,7 @@ fn Tank.work(edit self) {
 fn Tank.blow(edit self) {
   proved require not @father.needs_air()
   claim @nest.eggs == old @nest.eggs
+  claim every id, bubble in old @nest.bubbles { @nest.bubbles.get(id) == bubble }
 
   @father.puff()
   @next_spot = @traits.pick_spot(edit @rng)
@@ -221,11 +229,12 @@ fn Tank.blow(edit self) {
 
 fn Tank.weather_raft(edit self, shelter: Shelter) {
   claim only_dropped(old @nest, @nest)
+  claim has_thinned(old @nest, @nest, 1)
 
   raft.float(edit @nest, shelter)
   var pops = raft.age(edit @nest, shelter, @water.staleness())
   for x in drips.tick(edit @drips, edit @rng) {
-    invariant only_dropped(old @nest, @nest)
+    invariant only_dropped(old @nest, @nest) and has_thinned(old @nest, @nest, 1)
 
     pops.append(raft.splash(edit @nest, shelter, x))
     @stir(:splash, Point { x })
