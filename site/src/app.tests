@@ -1,5 +1,5 @@
 import test_tabs { BrowserTab, becomes_true, css, wait }
-import ./page_helpers { bring_in_the_female, color_in_tank, egg_counts, open_tank, pixels }
+import ./page_helpers { bring_in_the_female, color_in_tank, egg_counts, gauge, open_tank, pixels }
 
 with test_tabs
 
@@ -59,11 +59,6 @@ test "three leaves fill the tank, until one is taken out" {
   tab.click("Take out Frogbit")
   expect tab.is_enabled("Add Lily pad") and tab.has_text(css(".tray"), "2 of 3 afloat")
   expect leaf_place(tab, "lily") == "490" and leaf_place(tab, "almond") == "730"
-}
-
-fn gauge(tab: BrowserTab, label: Str) -> Text {
-  position = tab.texts(css(".gauges dt")).find(label) else panic("there's no such gauge")
-  tab.texts(css(".gauges dd"))[position]
 }
 
 test "the water goes stale and murky with the filter off, and clears when it's strong" {

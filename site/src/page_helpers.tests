@@ -26,3 +26,8 @@ pub fn bring_in_the_female(tab: BrowserTab) {
 pub fn egg_counts(tab: BrowserTab) -> List<Int> {
   tab.texts(css(".eggs dd")).map(text => text.to_int() else panic("a count is a number"))
 }
+
+pub fn gauge(tab: BrowserTab, label: Str) -> Text {
+  position = tab.texts(css(".gauges dt")).find(label) else panic("there's no such gauge")
+  tab.texts(css(".gauges dd"))[position]
+}
