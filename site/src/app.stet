@@ -1,5 +1,6 @@
 import widgets/dialog
 import ./keeper
+import ./seeds { RandomSeeds, Seeds }
 import ./views/controls { Controls }
 import ./views/egg_count { EggCount }
 import ./views/gauges { Gauges }
@@ -7,6 +8,8 @@ import ./views/glass { Glass }
 import ./views/lineage { Description, Forebears }
 import ./views/mind { Mind }
 import ./views/prompt { Prompt }
+
+with Seeds = RandomSeeds {}
 
 view Page() {
   <main class="dark">

@@ -2,6 +2,7 @@
 import storage
 import ./family { Family, Fish }
 import ./pose { Pose }
+import ./seeds { Seeds }
 import ./shelter { Flow, Plant, Shelter }
 import ./space { second }
 import ./tank { Tank }
@@ -14,13 +15,11 @@ live saved_shelter = storage.slot("shelter", Shelter())
 pub live family = @saved_family.value
 pub live shelter = @saved_shelter.value
 
-pub var tank = Tank(@family.father.traits, new_seed())
+pub var tank = Tank(@family.father.traits, Seeds.fresh())
 pub var pose = Pose {}
 
 // This is the part of a tick by which the tank is behind the clock, or ahead of it.
 var ticks_owed = 0.0
-
-fn new_seed() -> Int { Random.below(1 << 30) }
 
 pub fn pass_time(milliseconds: F64) {
   was_finished = @tank.stage() == :finished
@@ -47,7 +46,7 @@ pub fn feed() { @tank.feed(@shelter) }
 pub fn court() { @tank.court() }
 
 fn record_brood() {
-  (hatched, seed) = (@tank.nest.census().hatched, new_seed())
+  (hatched, seed) = (@tank.nest.census().hatched, Seeds.fresh())
   @saved_family.change(it => it.record_brood(hatched, seed))
 }
 
@@ -68,5 +67,5 @@ pub fn start_new_line() {
 
 // Any change to the family that leaves its father without a brood starts him on a new nest.
 fn follow_family() {
-  if @family.brood is none { @tank = Tank(@family.father.traits, new_seed()) }
+  if @family.brood is none { @tank = Tank(@family.father.traits, Seeds.fresh()) }
 }

@@ -1,0 +1,54 @@
+// Runs a Tank beside the page, from the same seed, so that a test knows what the page should show.
+import test_tabs { BrowserTab, open_blank_tab, wait }
+import ./family { Family }
+import ./page_helpers { pixels }
+import ./pose { Pose }
+import ./seeds { Seeds }
+import ./shelter { Shelter }
+import ./space { second }
+import ./tank { Tank }
+
+const seed = 0
+const frame_rate = 4
+
+// A test that opens a Twin has to provide this as Seeds.
+pub data KnownSeed {}
+
+pub KnownSeed is Seeds {
+  fn fresh(self) -> Int { seed }
+}
+
+// `scale` is the pixels in a millimeter.
+pub data Twin { tab: BrowserTab, scale: F64, tank: Tank, pose: Pose = Pose {} }
+
+pub fn Twin.new() -> Twin {
+  tab = open_blank_tab()
+  tab.set_frame_rate(frame_rate)
+  tab.visit("/")
+  Twin { tab, scale: pixels(tab, 1), tank: Tank(Family().father.traits, seed) }
+}
+
+// Lets at least one frame pass, and then more until the tank meets the condition.
+pub fn Twin.run_until(edit self, condition: fn(Tank) -> Bool) {
+  loop {
+    wait(1s / frame_rate)
+    for _ in 0..second / frame_rate {
+      @tank.tick(Shelter())
+      @pose.follow(@tank.father)
+    }
+
+    if condition(@tank) { return }
+    expect @tank.time < 300 * second
+  }
+}
+
+pub fn Twin.run_for(edit self, seconds: Int) {
+  end = @tank.time + seconds * second
+  @run_until(tank => tank.time >= end)
+}
+
+pub fn Twin.court(edit self) {
+  @run_until(tank => tank.can_court())
+  @tab.click("Bring in the female")
+  @tank.court()
+}
