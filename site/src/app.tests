@@ -61,6 +61,15 @@ test "three leaves fill the tank, until one is taken out" {
   expect leaf_place(tab, "lily") == "490" and leaf_place(tab, "almond") == "730"
 }
 
+test "five bubbles make a fifth of a raft, and each costs him half a second of air" {
+  tab = open_tank()
+  wait(3s)
+  expect tab.name_of(css("#tank")) == "A gourami under a raft of 5 bubbles"
+
+  // That's 5 of 26 bubbles, and 18.5 of 24 seconds.
+  expect gauge(tab, "Raft") == "19%" and gauge(tab, "Air") == "77%"
+}
+
 test "the water goes stale and murky with the filter off, and clears when it's strong" {
   set_time_limit(120s)
   tab = open_tank()

@@ -52,3 +52,8 @@ pub fn Twin.court(edit self) {
   @tab.click("Bring in the female")
   @tank.court()
 }
+
+pub fn Twin.feed(edit self) {
+  @tab.click("Feed him a pinch")
+  @tank.feed(Shelter())
+}
