@@ -37,6 +37,9 @@ pub type Tank {
   next_spot: Int,
   rng: Rng,
 }
+  // He blows the size of bubble that he inherited, and picks a spot where his habits say.
+  claim @nest.size == @traits.size
+  claim @traits.shape.inner <= (@next_spot - @traits.site.x).abs() <= @traits.shape.outer
 
 pub fn Tank.new(traits: Traits, seed: Int) -> Tank {
   var rng = random.new(seed)
@@ -45,6 +48,13 @@ pub fn Tank.new(traits: Traits, seed: Int) -> Tank {
 }
 
 pub fn Tank.stage(self) -> Stage {
+  // A brood isn't over while there's an egg to come, or one that could still hatch.
+  claim if result == :finished {
+    @nest.eggs.size >= clutch and every egg in @nest.eggs {
+      egg.place is :hatched(_, _) or (egg.place is :on_bottom(_, ticks_left) and ticks_left <= 0)
+    }
+  }
+
   if @courted_at is none { return :building }
   if @nest.eggs.size < clutch { return :spawning }
   if @nest.eggs.all(egg => egg.is_hatched() or egg.is_lost()) { :finished } else { :guarding }

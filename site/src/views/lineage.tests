@@ -80,6 +80,17 @@ test "when two tabs are choosing a son, both follow the first choice" {
   expect second.name_of(css("#tank")) == "A gourami under a raft of 0 bubbles"
 }
 
+test "a tab that slept through a whole generation wakes with the new father in its tank" {
+  tab = open_after_hatching(25)
+  var saved = Family()
+  saved.record_brood(25, 1)
+  saved.hand_over(saved.brood?.sons.last() else panic("there are three sons"))
+  saved.record_brood(5, 1)
+  tab.store(:local, "family", json.encode(saved))
+  expect father_shown(tab) == ["Tamarind", "generation 2"]
+  expect tab.has_text(css(".father"), "Huge bubbles")
+}
+
 test "a son still takes over when nothing can be saved" {
   tab = open_after_hatching(25)
   tab.set_storage_full(true)
