@@ -68,5 +68,7 @@ pub fn start_new_line() {
 // Any change to the family that leaves its father without a brood starts him on a new nest. So
 // does a change of father, which a sleeping tab may only hear of once his brood is over.
 fn follow_family() {
-  if @family.brood is none or @tank.traits != @family.father.traits { @tank = Tank(@family.father.traits, Seeds.fresh()) }
+  if @family.brood is none or @tank.traits != @family.father.traits {
+    @tank = Tank(@family.father.traits, Seeds.fresh())
+  }
 }

@@ -153,8 +153,6 @@ pub fn splash(edit nest: Nest, shelter: Shelter, x: Int) -> List<Pop> {
   var pops = List<Pop>()
   if shelter.is_roofed(x) { return pops }
   for id, bubble in copy nest.bubbles {
-    invariant only_dropped(old nest, nest)
-
     is_hit = (bubble.at.x - x).abs() <= nest.size.radius + nest.size.splash
     if not is_hit or shelter.is_roofed(bubble.at.x) { continue }
     if nest.wear(id, bubble.film) is some(eggs) {

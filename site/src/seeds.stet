@@ -1,5 +1,7 @@
 // Where each tank and each brood gets its luck. It's a port so that a page test can fix the seed.
-pub port Seeds { fresh() -> Int }
+pub port Seeds {
+  fresh() -> Int
+}
 
 pub data RandomSeeds {}
 

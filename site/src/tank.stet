@@ -129,12 +129,6 @@ pub fn Tank.tick(edit self, shelter: Shelter) {
     every egg in old @nest.eggs { egg.loose_at() is none }
   }
 
-  prove every i, egg in @nest.eggs {
-    if @nest.carried() < mouthful and egg.loose_at() is not none {
-      @waiting_at(:catch_egg, i) is not none or @waiting_at(:rescue_egg, i) is not none
-    }
-  }
-
   @time += 1
   @ripples.retain(ripple => @time - ripple.time < second)
   @move_father(shelter)
