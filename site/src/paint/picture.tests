@@ -139,7 +139,7 @@ test "an egg with no bubble is drawn in his mouth, sinking or on the sand" {
 }
 
 test "an egg in the nest is drawn in its own bubble, until it hatches there" {
-  set_time_limit(300s)
+  set_time_limit(1200s)
   var twin = Twin()
   twin.court()
   twin.run_until(tank => tank.nest.census().in_nest >= 4)

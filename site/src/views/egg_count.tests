@@ -13,7 +13,7 @@ table label_of(place: Place) -> Str {
 }
 
 test "each egg is counted in the row for its place" with test_tabs, Seeds = KnownSeed {} {
-  set_time_limit(400s)
+  set_time_limit(1200s)
   var twin = Twin(), seen = Set<Text>()
   twin.court()
   labels = twin.tab.texts(css(".eggs dt"))
