@@ -1,3 +1,4 @@
+import ./family { Family }
 import ./shelter { Flow, Plant, Shelter }
 import ./space { mm }
 
@@ -11,4 +12,16 @@ pub fn shelter_of(flow: Flow, leaves: [(Plant, Int)]) -> Shelter {
   }
 
   shelter
+}
+
+// Raises one brood for each count of fry, and has the last son take over between broods. Where the
+// count is none, the father has no brood yet.
+pub fn family_after(hatches: [Int?]) -> Family {
+  var family = Family()
+  for fry in hatches {
+    if family.brood?.sons.last() is some(son) { family.hand_over(son) }
+    if fry is some(hatched) { family.record_brood(hatched, 1) }
+  }
+
+  family
 }

@@ -1,5 +1,7 @@
+import json
 import test_tabs { open_blank_tab, wait }
-import ./page_helpers { gauge, open_tank }
+import ./helpers { family_after, shelter_of }
+import ./page_helpers { bring_in_the_female, father_shown, gauge, open_tank }
 
 with test_tabs
 
@@ -25,4 +27,32 @@ test "the tank stands still while its tab is hidden, and doesn't catch up" {
   expect gauge(tab, "Belly") == "95%"
   wait(3s)
   expect gauge(tab, "Belly") == "90%"
+}
+
+test "a tab that's behind doesn't put its brood down to the father who has since taken over" {
+  set_time_limit(400s)
+  tab = open_tank()
+  bring_in_the_female(tab)
+  newer = json.encode(family_after([25, none]))
+  tab.store(:local, "family", newer, is_heard: false)
+  while father_shown(tab)[0] == "Ember" { wait(3s) }
+  expect tab.stored(:local, "family") == newer
+  expect father_shown(tab) == ["Tamarind", "generation 2"] and tab.is_visible("Bring in the female")
+}
+
+test "a tab that's behind doesn't give up a brood that it hasn't shown" {
+  tab = open_tank()
+  tab.store(:local, "family", json.encode(family_after([0])))
+  newer = json.encode(family_after(each([30], [25, 30])))
+  tab.store(:local, "family", newer, is_heard: false)
+  tab.click("Let him try again")
+  expect tab.stored(:local, "family") == newer and tab.is_visible("Meet his sons")
+}
+
+test "a tab that's behind doesn't take out the wrong leaf" {
+  tab = open_tank()
+  for plant in ["Lily pad", "Frogbit"] { tab.click("Add {plant}") }
+  tab.store(:local, "shelter", json.encode(shelter_of(:gentle, [(:frogbit, 250)])), is_heard: false)
+  tab.click("Take out Lily pad")
+  expect tab.is_visible("Take out Frogbit")
 }

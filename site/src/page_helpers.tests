@@ -31,3 +31,5 @@ pub fn gauge(tab: BrowserTab, label: Str) -> Text {
   position = tab.texts(css(".gauges dt")).find(label) else panic("there's no such gauge")
   tab.texts(css(".gauges dd"))[position]
 }
+
+pub fn father_shown(tab: BrowserTab) -> List<Text> { tab.texts(css(".father h2 > *")) }

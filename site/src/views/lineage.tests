@@ -1,7 +1,7 @@
 import json
 import test_tabs { BrowserTab, css, wait }
 import ../family { Family }
-import ../page_helpers { bring_in_the_female, egg_counts, open_tank }
+import ../page_helpers { bring_in_the_female, egg_counts, father_shown, open_tank }
 
 with test_tabs
 
@@ -12,8 +12,6 @@ fn open_after_hatching(hatched: Int) -> BrowserTab {
   tab.store(:local, "family", json.encode(saved))
   tab
 }
-
-fn father_shown(tab: BrowserTab) -> List<Text> { tab.texts(css(".father h2 > *")) }
 
 test "a whole brood is raised, and a son takes over an empty nest" {
   set_time_limit(300s)
