@@ -15,7 +15,8 @@ pub data Fish is Json { name: Text, traits: Traits }
 pub data Forebear is Json { fish: Fish, hatched: Int }
 pub data Brood is Json { hatched: Int, sons: List<Fish> }
 
-// `brood` is none until the father's last egg has hatched or been lost.
+// `brood` is none until the father's last egg has hatched or been lost. Another tab may have moved
+// the line on, so each change names the fish or the brood that it's about.
 pub type Family {
   pub readonly forebears: List<Forebear> = [],
   pub readonly father: Fish,
@@ -35,9 +36,10 @@ pub fn Family.new() -> Family {
 
 pub fn Family.generation(self) -> Int { @forebears.size + 1 }
 
-pub fn Family.record_brood(edit self, hatched: Int, seed: Int) {
-  // The first result stands, and the line can go on just if an egg hatched.
-  claim if old @brood is none {
+pub fn Family.record_brood(edit self, sire: Fish, hatched: Int, seed: Int) {
+  // No father gets another's brood. His first result stands, and the line can go on just if an egg
+  // hatched.
+  claim if sire == old @father and old @brood is none {
     @brood is some(brood) and brood.hatched == hatched and brood.sons.is_empty() == (hatched <= 0)
   } else {
     @brood == old @brood
@@ -76,8 +78,10 @@ pub fn Family.hand_over(edit self, son: Fish) {
   @brood = none
 }
 
-pub fn Family.try_again(edit self) {
-  claim @brood is none and @father == old @father and @forebears == old @forebears
+pub fn Family.try_again(edit self, given_up: Brood) {
+  // No brood is thrown away but the one that the keeper gave up.
+  claim if old @brood == given_up { @brood is none } else { @brood == old @brood }
+  claim @father == old @father and @forebears == old @forebears
 
   @brood = none
 }

@@ -1,19 +1,15 @@
-fn after_hatching(hatched: Int) -> Family {
-  var family = Family()
-  family.record_brood(hatched, 1)
-  family
-}
+import ./helpers { family_after }
 
 fn sons_of(family: Family) -> List<Fish> { family.brood?.sons else [] }
 
 test "more fry give the keeper more sons to choose from" {
-  counts = [0, 1, 10, 11, 20, 21, 30].map(hatched => sons_of(after_hatching(hatched)).size)
+  counts = [0, 1, 10, 11, 20, 21, 30].map(hatched => sons_of(family_after([hatched])).size)
   expect counts == [0, 1, 1, 2, 2, 3, 3]
-  expect sons_of(after_hatching(30)).map(son => son.traits.size) == [:medium, :large, :huge]
+  expect sons_of(family_after([30])).map(son => son.traits.size) == [:medium, :large, :huge]
 }
 
 test "a son takes over once, and his brother can't follow him" {
-  var family = after_hatching(25)
+  var family = family_after([25])
   sons = sons_of(family)
   for son in [sons[1], sons[1], sons[2]] { family.hand_over(son) }
   expect family.father.name == "Pico" and family.generation() == 2
@@ -21,9 +17,9 @@ test "a son takes over once, and his brother can't follow him" {
 }
 
 test "a brood's result stands until the keeper tries again" {
-  var family = after_hatching(5)
-  family.record_brood(30, 2)
-  expect family == after_hatching(5)
-  family.try_again()
+  var family = family_after([5])
+  family.record_brood(Family().father, 30, 2)
+  expect family == family_after([5])
+  family.try_again(Brood { hatched: 5, sons: sons_of(family) })
   expect family == Family()
 }

@@ -8,7 +8,7 @@ pub fn shelter_of(flow: Flow, leaves: [(Plant, Int)]) -> Shelter {
   shelter.flow = flow
   for i, (plant, x) in leaves {
     shelter.add(plant)
-    shelter.slide(i, x * mm)
+    if shelter.leaves.get(i) is some(leaf) { shelter.slide(i, leaf, x * mm) }
   }
 
   shelter
@@ -20,7 +20,7 @@ pub fn family_after(hatches: [Int?]) -> Family {
   var family = Family()
   for fry in hatches {
     if family.brood?.sons.last() is some(son) { family.hand_over(son) }
-    if fry is some(hatched) { family.record_brood(hatched, 1) }
+    if fry is some(hatched) { family.record_brood(copy family.father, hatched, 1) }
   }
 
   family

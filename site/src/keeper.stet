@@ -1,6 +1,6 @@
 // The page's state, and all that the keeper can do to it.
 import storage
-import ./family { Family, Fish }
+import ./family { Brood, Family, Fish }
 import ./pose { Pose }
 import ./seeds { Seeds }
 import ./shelter { Flow, Plant, Shelter }
@@ -35,9 +35,15 @@ pub fn pass_time(milliseconds: F64) {
 
 pub fn add_leaf(plant: Plant) { @saved_shelter.change(it => it.add(plant)) }
 
-pub fn slide_leaf(index: Int, x: Int) { @saved_shelter.change(it => it.slide(index, x)) }
+pub fn slide_leaf(index: Int, x: Int) {
+  seen = @shelter.leaves.get(index) else return
+  @saved_shelter.change(it => it.slide(index, seen, x))
+}
 
-pub fn remove_leaf(index: Int) { @saved_shelter.change(it => it.remove(index)) }
+pub fn remove_leaf(index: Int) {
+  seen = @shelter.leaves.get(index) else return
+  @saved_shelter.change(it => it.remove(index, seen))
+}
 
 pub fn set_flow(flow: Flow) { @saved_shelter.change(it => it.flow = flow) }
 
@@ -46,8 +52,8 @@ pub fn feed() { @tank.feed(@shelter) }
 pub fn court() { @tank.court() }
 
 fn record_brood() {
-  (hatched, seed) = (@tank.nest.census().hatched, Seeds.fresh())
-  @saved_family.change(it => it.record_brood(hatched, seed))
+  (father, hatched, seed) = (@family.father, @tank.nest.census().hatched, Seeds.fresh())
+  @saved_family.change(it => it.record_brood(father, hatched, seed))
 }
 
 pub fn hand_over(son: Fish) {
@@ -55,8 +61,8 @@ pub fn hand_over(son: Fish) {
   follow_family()
 }
 
-pub fn try_again() {
-  @saved_family.change(it => it.try_again())
+pub fn try_again(given_up: Brood) {
+  @saved_family.change(it => it.try_again(given_up))
   follow_family()
 }
 

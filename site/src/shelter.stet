@@ -53,11 +53,27 @@ fn Shelter.clearance_at(self, x: Int) -> Int {
   @leaves.map(leaf => (leaf.x - x).abs()).min() else tank_width
 }
 
-pub fn Shelter.slide(edit self, index: Int, x: Int) {
+// Another tab may have changed the leaves, so this and `remove` name the one that the keeper saw.
+pub fn Shelter.slide(edit self, index: Int, seen: Leaf, x: Int) {
+  claim @leaves.size == old @leaves.size and @flow == old @flow
+  claim every i, was in old @leaves {
+    if i == index and was == seen {
+      @leaves[i].plant == was.plant and @leaves[i].x == x.clamp(leftmost_leaf, rightmost_leaf)
+    } else {
+      @leaves[i] == was
+    }
+  }
+
   if edit @leaves.get(index) is some(leaf) { leaf.x = x.clamp(leftmost_leaf, rightmost_leaf) }
 }
 
-pub fn Shelter.remove(edit self, index: Int) {
+pub fn Shelter.remove(edit self, index: Int, seen: Leaf) {
+  claim if (old @leaves).get(index) == seen {
+    @leaves == (old @leaves)[..index] + (old @leaves)[index + 1..] and @flow == old @flow
+  } else {
+    identical(self, old self)
+  }
+
   if 0 <= index < @leaves.size { _ = @leaves.remove(index) }
 }
 

@@ -41,7 +41,7 @@ pub view Sons(brood: Brood, on.close) {
       for son in brood.sons key son.name { <Son son={son}/> }
     </div>
     <footer>
-      <button class="ghost" on.click={keeper.try_again()}>"Let {@father} try again"</button>
+      <button class="ghost" on.click={keeper.try_again(brood)}>"Let {@father} try again"</button>
       <button on.click={on.close()}>"Back to the tank"</button>
     </footer>
   </dialog.Dialog>

@@ -1,15 +1,13 @@
 import json
 import test_tabs { BrowserTab, css, wait }
-import ../family { Family }
+import ../helpers { family_after }
 import ../page_helpers { bring_in_the_female, egg_counts, father_shown, open_tank }
 
 with test_tabs
 
 fn open_after_hatching(hatched: Int) -> BrowserTab {
-  var saved = Family()
-  saved.record_brood(hatched, 1)
   tab = open_tank()
-  tab.store(:local, "family", json.encode(saved))
+  tab.store(:local, "family", json.encode(family_after([hatched])))
   tab
 }
 
@@ -80,11 +78,7 @@ test "when two tabs are choosing a son, both follow the first choice" {
 
 test "a tab that slept through a whole generation wakes with the new father in its tank" {
   tab = open_after_hatching(25)
-  var saved = Family()
-  saved.record_brood(25, 1)
-  saved.hand_over(saved.brood?.sons.last() else panic("there are three sons"))
-  saved.record_brood(5, 1)
-  tab.store(:local, "family", json.encode(saved))
+  tab.store(:local, "family", json.encode(family_after([25, 5])))
   expect father_shown(tab) == ["Tamarind", "generation 2"]
   expect tab.has_text(css(".father"), "Huge bubbles")
 }

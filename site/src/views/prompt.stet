@@ -28,7 +28,7 @@ view NextGeneration(brood: Brood) {
   var is_choosing = false
 
   if brood.sons.is_empty() {
-    <button class="primary" on.click={keeper.try_again()}>"Let him try again"</button>
+    <button class="primary" on.click={keeper.try_again(brood)}>"Let him try again"</button>
   } else {
     <button class="primary" on.click={@is_choosing = true}>"Meet his sons"</button>
   }
