@@ -47,7 +47,7 @@ pub fn Family.record_brood(edit self, sire: Fish, hatched: Int, seed: Int) {
 
   claim @father == old @father and @forebears == old @forebears
 
-  if @brood is not none { return }
+  if sire != @father or @brood is not none { return }
 
   var rng = random.new(seed), sons = List<Fish>()
   count = hatched.ceil_div(fry_for_a_son).clamp(0, Leaning.all.size)
@@ -83,5 +83,5 @@ pub fn Family.try_again(edit self, given_up: Brood) {
   claim if old @brood == given_up { @brood is none } else { @brood == old @brood }
   claim @father == old @father and @forebears == old @forebears
 
-  @brood = none
+  if @brood == given_up { @brood = none }
 }

@@ -64,7 +64,7 @@ pub fn Shelter.slide(edit self, index: Int, seen: Leaf, x: Int) {
     }
   }
 
-  if edit @leaves.get(index) is some(leaf) { leaf.x = x.clamp(leftmost_leaf, rightmost_leaf) }
+  if @leaves.get(index) == seen { @leaves[index].x = x.clamp(leftmost_leaf, rightmost_leaf) }
 }
 
 pub fn Shelter.remove(edit self, index: Int, seen: Leaf) {
@@ -74,7 +74,7 @@ pub fn Shelter.remove(edit self, index: Int, seen: Leaf) {
     identical(self, old self)
   }
 
-  if 0 <= index < @leaves.size { _ = @leaves.remove(index) }
+  if @leaves.get(index) == seen { _ = @leaves.remove(index) }
 }
 
 pub fn Shelter.is_covered(self, x: Int) -> Bool { @leaves.any(leaf => leaf.covers(x)) }
