@@ -1,7 +1,7 @@
 import json
-import test_tabs { open_blank_tab, wait }
+import test_tabs { css, open_blank_tab, wait }
 import ./helpers { family_after, shelter_of }
-import ./page_helpers { bring_in_the_female, father_shown, gauge, open_tank }
+import ./page_helpers { bring_in_the_female, egg_counts, father_shown, gauge, open_tank }
 
 with test_tabs
 
@@ -55,4 +55,18 @@ test "a tab that's behind doesn't take out the wrong leaf" {
   tab.store(:local, "shelter", json.encode(shelter_of(:gentle, [(:frogbit, 250)])), is_heard: false)
   tab.click("Take out Lily pad")
   expect tab.is_visible("Take out Frogbit")
+}
+
+test "fry that hatch here still count if the same father's brood fails in another tab" {
+  set_time_limit(400s)
+  tab = open_tank()
+  tab.click("Add Lily pad")
+  bring_in_the_female(tab)
+  wait(22s)
+  tab.store(:local, "family", json.encode(family_after([0])))
+  while egg_counts(tab)[4] + tab.count(css(".beads .lost")) < 30 { wait(3s) }
+  hatched = egg_counts(tab)[4]
+  expect hatched > 0
+  expect tab.texts(css(".prompt p"))[0].starts_with("{hatched} of 30 eggs hatched.")
+  expect tab.is_visible("Meet his sons")
 }
