@@ -45,6 +45,9 @@ pub fn Family.record_brood(edit self, sire: Fish, hatched: Int, seed: Int) {
     @brood == old @brood
   }
 
+  // Whichever of his broods ends first, the keeper gets credit for the most fry that he raised.
+  claim if sire == @father { @brood is some(kept) and kept.hatched >= hatched }
+  claim if old @brood is some(before) { @brood is some(kept) and kept.hatched >= before.hatched }
   claim @father == old @father and @forebears == old @forebears
 
   if sire != @father or @brood is not none { return }

@@ -1,5 +1,5 @@
 import json
-import test_tabs { css, open_blank_tab, wait }
+import test_tabs { BrowserTab, css, open_blank_tab, wait }
 import ./helpers { family_after, shelter_of }
 import ./page_helpers { bring_in_the_female, egg_counts, father_shown, gauge, open_tank }
 
@@ -69,4 +69,38 @@ test "fry that hatch here still count if the same father's brood fails in anothe
   expect hatched > 0
   expect tab.texts(css(".prompt p"))[0].starts_with("{hatched} of 30 eggs hatched.")
   expect tab.is_visible("Meet his sons")
+}
+
+fn open_with_six_eggs() -> BrowserTab {
+  tab = open_tank()
+  tab.click("Add Lily pad")
+  bring_in_the_female(tab)
+  wait(5s)
+  expect egg_counts(tab).sum() == 6
+  tab
+}
+
+test "he goes on tending his eggs, whatever another tab does with a brood of his" {
+  set_time_limit(120s)
+  tab = open_with_six_eggs()
+  for hatched in [some(0), none, some(25), some(30), none] {
+    tab.store(:local, "family", json.encode(family_after([hatched])))
+    expect egg_counts(tab).sum() == 6
+    expect tab.texts(css(".prompt > *"))
+      == ["She's laying. He has to catch each egg and tuck it into a bubble."]
+  }
+}
+
+test "no other father is left with his eggs, even one who builds just as he does" {
+  set_time_limit(120s)
+  tab = open_with_six_eggs()
+  successor = json.encode(family_after([25, each(some(0), none)]))
+  tab.store(:local, "family", successor.replace("huge", "large").replace("twins", "mound"))
+  expect father_shown(tab) == ["Tamarind", "generation 2"] and egg_counts(tab).sum() == 0
+}
+
+test "a result that isn't this tank's says so" {
+  tab = open_tank()
+  tab.store(:local, "family", json.encode(family_after([25])))
+  expect tab.texts(css(".prompt p")) == ["In an earlier brood, 25 of 30 eggs hatched."]
 }

@@ -1,5 +1,5 @@
 import json
-import test_tabs { BrowserTab, css, wait }
+import test_tabs { BrowserTab, TestColor, css, wait }
 import ../helpers { family_after }
 import ../page_helpers { bring_in_the_female, egg_counts, father_shown, open_tank }
 
@@ -58,6 +58,22 @@ test "closing the choice of sons leaves it open for later" {
   expect tab.texts(css(".sons h3")) == ["Saffron", "Pico"]
   tab.click("Let Ember try again")
   expect father_shown(tab) == ["Ember", "generation 1"] and tab.is_visible("Bring in the female")
+}
+
+// Reads a row of pixels across the top of the first son's raft.
+fn first_raft(tab: BrowserTab) -> List<TestColor> {
+  List.filled_by(12, i => tab.color_at(css(".sons article:first-child canvas"), F64(i * 20), 24.0))
+}
+
+test "the sons' portraits follow a better brood that ends while the keeper is choosing" {
+  tab = open_after_hatching(5)
+  tab.click("Meet his sons")
+  before = first_raft(tab)
+  tab.store(:local, "family", json.encode(family_after([25])))
+  after = first_raft(tab)
+  tab.reload()
+  tab.click("Meet his sons")
+  expect after == first_raft(tab) and after != before
 }
 
 test "a father with no fry gets another try" {
