@@ -1,7 +1,8 @@
 // What the page tells the keeper.
+import ./family { Brood }
 import ./raft { Cause }
 import ./space { second }
-import ./tank { Tank }
+import ./tank { Tank, clutch }
 
 pub fn advise(tank: Tank) -> Text {
   if tank.father.is_hungry() and tank.water.flakes.is_empty() {
@@ -21,8 +22,18 @@ pub fn advise(tank: Tank) -> Text {
   }
 }
 
+// The saved brood may be from before a reload, or from another tab.
+pub fn report(brood: Brood, tank: Tank) -> Text {
+  outcome = "{brood.hatched} of {clutch} eggs hatched."
+  if tank.stage() == :finished and tank.nest.census().hatched == brood.hatched {
+    "{outcome} {blame(tank.falls)}"
+  } else {
+    "In an earlier brood, {outcome}"
+  }
+}
+
 // Names whatever has dropped the most eggs.
-pub fn blame(falls: Map<Cause, Int>) -> Text {
+fn blame(falls: Map<Cause, Int>) -> Text {
   cause = falls.keys().max_by(cause => falls[cause]) else return ""
   "{cause.label} caused {falls[cause]} of {falls.values().sum().with_noun("fall", "falls")}."
 }

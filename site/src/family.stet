@@ -37,20 +37,21 @@ pub fn Family.new() -> Family {
 pub fn Family.generation(self) -> Int { @forebears.size + 1 }
 
 pub fn Family.record_brood(edit self, sire: Fish, hatched: Int, seed: Int) {
-  // No father gets another's brood. His first result stands, and the line can go on just if an egg
-  // hatched.
-  claim if sire == old @father and old @brood is none {
+  // No father gets another's brood. If he has one in each of two tabs, the larger is kept. The line
+  // can go on just if an egg hatched.
+  claim if sire == old @father and not (old @brood is some(first) and first.hatched >= hatched) {
     @brood is some(brood) and brood.hatched == hatched and brood.sons.is_empty() == (hatched <= 0)
   } else {
     @brood == old @brood
   }
 
-  // Whichever of his broods ends first, the keeper gets credit for the most fry that he raised.
+  // Whichever of his broods ends first, the keeper is never left with fewer fry.
   claim if sire == @father { @brood is some(kept) and kept.hatched >= hatched }
   claim if old @brood is some(before) { @brood is some(kept) and kept.hatched >= before.hatched }
   claim @father == old @father and @forebears == old @forebears
 
-  if sire != @father or @brood is not none { return }
+  if sire != @father { return }
+  if @brood is some(earlier) and earlier.hatched >= hatched { return }
 
   var rng = random.new(seed), sons = List<Fish>()
   count = hatched.ceil_div(fry_for_a_son).clamp(0, Leaning.all.size)

@@ -16,10 +16,12 @@ test "a son takes over once, and his brother can't follow him" {
   expect family.forebears == [Forebear { fish: Family().father, hatched: 25 }]
 }
 
-test "a brood's result stands until the keeper tries again" {
+test "a brood's result stands until a larger one ends, or the keeper tries again" {
   var family = family_after([5])
-  family.record_brood(Family().father, 30, 2)
+  for hatched in [0, 5] { family.record_brood(Family().father, hatched, 2) }
   expect family == family_after([5])
-  family.try_again(Brood { hatched: 5, sons: sons_of(family) })
+  family.record_brood(Family().father, 6, 1)
+  expect family == family_after([6])
+  family.try_again(Brood { hatched: 6, sons: sons_of(family) })
   expect family == Family()
 }

@@ -15,8 +15,13 @@ live saved_shelter = storage.slot("shelter", Shelter())
 pub live family = @saved_family.value
 pub live shelter = @saved_shelter.value
 
-pub var tank = Tank(@family.father.traits, Seeds.fresh())
+// The sire is the father in this tab's tank.
+var sire = @family.father
+pub var tank = Tank(@sire.traits, Seeds.fresh())
 pub var pose = Pose {}
+
+// A brood that has ended in another tab waits until the one in this tank is over too.
+pub live ended_brood = if @tank.is_brooding() { none } else { @family.brood }
 
 // This is the part of a tick by which the tank is behind the clock, or ahead of it.
 var ticks_owed = 0.0
@@ -52,7 +57,7 @@ pub fn feed() { @tank.feed(@shelter) }
 pub fn court() { @tank.court() }
 
 fn record_brood() {
-  (father, hatched, seed) = (@family.father, @tank.nest.census().hatched, Seeds.fresh())
+  (father, hatched, seed) = (@sire, @tank.nest.census().hatched, Seeds.fresh())
   @saved_family.change(it => it.record_brood(father, hatched, seed))
 }
 
@@ -68,13 +73,15 @@ pub fn try_again(given_up: Brood) {
 
 pub fn start_new_line() {
   @saved_family.set(Family())
-  follow_family()
+  start_nest()
 }
 
-// Any change to the family that leaves its father without a brood starts him on a new nest. So
-// does a change of father, which a sleeping tab may only hear of once his brood is over.
+// A new father gets a new nest. So does one who is trying again, unless he has eggs to tend here.
 fn follow_family() {
-  if @family.brood is none or @tank.traits != @family.father.traits {
-    @tank = Tank(@family.father.traits, Seeds.fresh())
-  }
+  if @sire != @family.father or (@family.brood is none and not @tank.is_brooding()) { start_nest() }
+}
+
+fn start_nest() {
+  @sire = @family.father
+  @tank = Tank(@sire.traits, Seeds.fresh())
 }

@@ -60,6 +60,8 @@ pub fn Tank.stage(self) -> Stage {
   if @nest.eggs.all(egg => egg.is_hatched() or egg.is_lost()) { :finished } else { :guarding }
 }
 
+pub fn Tank.is_brooding(self) -> Bool { @stage() is :spawning | :guarding }
+
 pub fn Tank.raft_percent(self) -> Int { min(@nest.bubbles.size * 100 / @traits.size.raft, 100) }
 
 // The female wants to see half a raft.

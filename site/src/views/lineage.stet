@@ -38,7 +38,7 @@ pub view Sons(brood: Brood, on.close) {
       "{brood.hatched} hatched. It takes 11 for a choice of two sons, and 21 for three."
     </p>
     <div class="choices">
-      for son in brood.sons key son.name { <Son son={son}/> }
+      for son in brood.sons key son { <Son son={son}/> }
     </div>
     <footer>
       <button class="ghost" on.click={keeper.try_again(brood)}>"Let {@father} try again"</button>

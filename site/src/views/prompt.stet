@@ -1,20 +1,19 @@
 // The line under the tank, which says what's happening and offers the next step.
-import ../advice { advise, blame }
+import ../advice { advise, report }
 import ../family { Brood }
 import ../keeper
-import ../tank { clutch }
 import ./lineage { Sons }
 
 pub view Prompt() {
   <div class="prompt" tabindex="-1">
     <p role="status">
-      if keeper.family.brood is some(brood) {
-        "{brood.hatched} of {clutch} eggs hatched. {blame(keeper.tank.falls)}"
+      if keeper.ended_brood is some(brood) {
+        "{report(brood, keeper.tank)}"
       } else {
         "{advise(keeper.tank)}"
       }
     </p>
-    if keeper.family.brood is some(brood) {
+    if keeper.ended_brood is some(brood) {
       <NextGeneration brood={brood}/>
     } else if keeper.tank.stage() == :building {
       <button class="primary" disabled={not keeper.tank.can_court()} on.click={keeper.court()}>
