@@ -1,5 +1,6 @@
 import test_tabs { BrowserTab, becomes_true, css, wait }
 import ./page_helpers { bring_in_the_female, color_in_tank, egg_counts, gauge, open_tank, pixels }
+import ./shelter { Plant }
 
 with test_tabs
 
@@ -50,6 +51,16 @@ test "the keys move a leaf and take it out" {
   expect leaf_place(tab, "frogbit") == "480"
   tab.press("delete")
   expect tab.count(handle("frogbit")) == 0
+}
+
+test "holding Delete takes out just the one leaf" {
+  tab = open_tank()
+  for plant in Plant.all { tab.click("Add {plant.label}") }
+  tab.focus(handle("lily"))
+  tab.key_down("delete")
+  for _ in 0..2 { tab.key_repeat("delete") }
+  tab.key_up("delete")
+  expect tab.count(css(".leaf")) == 2
 }
 
 test "three leaves fill the tank, until one is taken out" {
