@@ -63,6 +63,23 @@ test "holding Delete takes out just the one leaf" {
   expect tab.count(css(".leaf")) == 2
 }
 
+test "a hold on one leaf never moves another, whichever is taken out meanwhile" {
+  set_time_limit(300s)
+  (held, removed) = (each(Plant.all), each(Plant.all))
+  tab = open_tank()
+  for plant in Plant.all { tab.click("Add {plant.label}") }
+  others = Plant.all.filter(plant => plant != held and plant != removed)
+  places = others.map(plant => leaf_place(tab, plant.name))
+  tab.focus(handle(held.name))
+  tab.finger_down(handle(held.name), 10.0, 30.0)
+  tab.fire_event("Take out {removed.label}", "click")
+  tab.press("left")
+  tab.finger_move(css(".glass"), 600.0, 100.0)
+  tab.finger_up()
+  expect tab.count(handle(removed.name)) == 0
+  expect others.map(plant => leaf_place(tab, plant.name)) == places
+}
+
 test "three leaves fill the tank, until one is taken out" {
   tab = open_tank()
   for plant in ["Lily pad", "Frogbit", "Almond leaf"] { tab.click("Add {plant}") }
