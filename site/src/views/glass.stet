@@ -25,6 +25,9 @@ pub view Glass() {
       aria-label="A gourami under a raft of {keeper.tank.nest.bubbles.size.with_noun("bubble", "bubbles")}"
       on.mount={await animate(element)}
     ></canvas>
-    for index, leaf in keeper.shelter.leaves key index { <LeafHandle index={index} leaf={leaf}/> }
+    // Taking out a leaf renumbers the rest, so no handle keeps its grip or its focus through that.
+    for index, leaf in keeper.shelter.leaves key (index, keeper.shelter.leaves.size) {
+      <LeafHandle index={index} leaf={leaf}/>
+    }
   </div>
 }

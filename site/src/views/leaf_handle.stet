@@ -32,16 +32,11 @@ pub view LeafHandle(index: Int, leaf: Leaf) {
     match event.key {
       "ArrowLeft" | "ArrowDown" => keeper.slide_leaf(index, leaf.x - key_step)
       "ArrowRight" | "ArrowUp" => keeper.slide_leaf(index, leaf.x + key_step)
-      "Delete" | "Backspace" => remove()
+      "Delete" | "Backspace" => keeper.remove_leaf(index)
       else => return
     }
 
     event.prevent_default()
-  }
-
-  fn remove() {
-    @grip = none
-    keeper.remove_leaf(index)
   }
 
   <div
@@ -62,7 +57,11 @@ pub view LeafHandle(index: Int, leaf: Leaf) {
       on.pointercancel={@grip = none}
       on.keydown={press(event)}
     ></div>
-    <button class="plain" aria-label="Take out {leaf.plant.label}" on.click={remove()}>
+    <button
+      class="plain"
+      aria-label="Take out {leaf.plant.label}"
+      on.click={keeper.remove_leaf(index)}
+    >
       <Icon name={icons.x}/>
     </button>
   </div>
