@@ -1,4 +1,5 @@
 import ./helpers { family_after }
+import ./traits { BubbleSize }
 
 fn sons_of(family: Family) -> List<Fish> { family.brood?.sons else [] }
 
@@ -6,6 +7,14 @@ test "more fry give the keeper more sons to choose from" {
   counts = [0, 1, 10, 11, 20, 21, 30].map(hatched => sons_of(family_after([hatched])).size)
   expect counts == [0, 1, 1, 2, 2, 3, 3]
   expect sons_of(family_after([30])).map(son => son.traits.size) == [:medium, :large, :huge]
+}
+
+test "a father whose bubbles can't get finer or larger still has three different sons" {
+  size = each(BubbleSize.fine, BubbleSize.huge)
+  father = Fish { name: "Ember", traits: Traits { size, site: :middle, shape: :mound } }
+  var family = Family { father }
+  family.record_brood(father, 30, each(0..20))
+  expect Set.of(sons_of(family).map(son => son.traits)).size == 3
 }
 
 test "a son takes over once, and his brother can't follow him" {
