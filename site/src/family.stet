@@ -50,6 +50,9 @@ pub fn Family.record_brood(edit self, sire: Fish, hatched: Int, seed: Int) {
   claim if old @brood is some(before) { @brood is some(kept) and kept.hatched >= before.hatched }
   claim @father == old @father and @forebears == old @forebears
 
+  // Each son is a real choice. This isn't on the type, since a saved brood may have two alike.
+  claim @brood == old @brood or (@brood is some(brood) and are_unlike(brood.sons))
+
   if sire != @father { return }
   if @brood is some(earlier) and earlier.hatched >= hatched { return }
 
@@ -61,6 +64,12 @@ pub fn Family.record_brood(edit self, sire: Fish, hatched: Int, seed: Int) {
   }
 
   @brood = Brood { hatched, sons }
+}
+
+spec fn are_unlike(sons: [Fish]) -> Bool {
+  every later in 0..sons.size {
+    every earlier in 0..later { sons[earlier].traits != sons[later].traits }
+  }
 }
 
 pub fn Family.hand_over(edit self, son: Fish) {
