@@ -60,7 +60,14 @@ pub fn Family.record_brood(edit self, sire: Fish, hatched: Int, seed: Int) {
   count = hatched.ceil_div(fry_for_a_son).clamp(0, Leaning.all.size)
   for i, leaning in rng.sample(Leaning.all, count).sorted_by(leaning => Int(leaning)) {
     name = names[(@forebears.size * Leaning.all.size + i + 1) % names.size]
-    sons.push(Fish { name, traits: @father.traits.handed_down(leaning, edit rng) })
+    var traits = @father.traits.handed_down(leaning, edit rng)
+
+    // At either end of the sizes, two brothers blow the same bubbles and need different habits.
+    while sons.any(brother => brother.traits == traits) {
+      traits = @father.traits.handed_down(leaning, edit rng)
+    }
+
+    sons.push(Fish { name, traits })
   }
 
   @brood = Brood { hatched, sons }
