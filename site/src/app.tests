@@ -1,4 +1,6 @@
+import json
 import test_tabs { BrowserTab, becomes_true, css, wait }
+import ./helpers { family_after }
 import ./page_helpers { bring_in_the_female, color_in_tank, egg_counts, gauge, open_tank, pixels }
 import ./shelter { Plant }
 
@@ -163,4 +165,11 @@ test "the advice follows the raft, his hunger and the water" {
   expect tab.has_text(css(".prompt"), "He's hungry")
   tab.click("Feed him a pinch")
   expect tab.has_text(css(".prompt"), "The water is stale")
+}
+
+test "the page fits a phone once there are forebears" {
+  tab = open_tank()
+  tab.store(:local, "family", json.encode(family_after([25, none])))
+  tab.resize(390, 800)
+  expect not tab.overflows_horizontally(css("html"))
 }
