@@ -167,9 +167,14 @@ test "the advice follows the raft, his hunger and the water" {
   expect tab.has_text(css(".prompt"), "The water is stale")
 }
 
-test "the page fits a phone once there are forebears" {
+test "the page fits any window, at each stage of the family" {
+  set_time_limit(300s)
   tab = open_tank()
-  tab.store(:local, "family", json.encode(family_after([25, none])))
-  tab.resize(390, 800)
-  expect not tab.overflows_horizontally(css("html"))
+  for plant in Plant.all { tab.click("Add {plant.label}") }
+  hatches: List<Int?> = each([none], [some(0)], [some(25), none], List.filled(12, some(30)))
+  tab.store(:local, "family", json.encode(family_after(hatches)))
+  for width in [320, 390, 600, 960, 961, 1920] {
+    tab.resize(width, 800)
+    expect not tab.overflows_horizontally(css("html"))
+  }
 }
