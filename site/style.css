@@ -56,6 +56,7 @@ aside h2 { display: flex; align-items: baseline; justify-content: space-between;
 aside h2 small { color: var(--muted-foreground); font: 0.75rem var(--font-sans); letter-spacing: 0 }
 .father h2 { color: var(--amber); font-size: 1.5rem }
 
+/* The table of forebears reaches 10px into the padding. */
 @media (max-width: 60rem) {
-  main { grid-template-columns: minmax(0, 1fr); padding-inline: 0.5rem }
+  main { grid-template-columns: minmax(0, 1fr); padding-inline: 0.75rem }
 }
