@@ -97,7 +97,7 @@ pub fn errands(father: Father, nest: Nest, flakes: [Flake], spot: Int) -> List<E
   retrievals(nest) + tuckings(nest) + repairs(nest, spot) + meals(father, flakes)
 }
 
-spec fn lists(found: [Errand], job: Job, subject: Int) -> Bool {
+pub spec fn lists(found: [Errand], job: Job, subject: Int) -> Bool {
   any errand in found { errand.job == job and errand.subject == subject }
 }
 

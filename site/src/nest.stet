@@ -179,6 +179,9 @@ pub fn Nest.census(self) -> Census {
   claim result.in_nest + result.in_mouth + result.sinking + result.on_bottom + result.hatched
     == @eggs.size
 
+  // This count decides how many sons there are.
+  claim result.hatched == @eggs.count(egg => egg.growth >= 60 * second)
+
   Census {
     in_nest: @eggs.count(egg => egg.place is :in_nest(_)),
     in_mouth: @carried(),

@@ -42,18 +42,21 @@ pub type Tank {
   claim @traits.shape.inner <= (@next_spot - @traits.site.x).abs() <= @traits.shape.outer
 
 pub fn Tank.new(traits: Traits, seed: Int) -> Tank {
+  claim result.traits == traits and result.nest.eggs.is_empty() and result.courted_at is none
+
   var rng = random.new(seed)
   next_spot = traits.pick_spot(edit rng)
   Tank { traits, nest: Nest(traits.size), next_spot, rng }
 }
 
 pub fn Tank.stage(self) -> Stage {
-  // A brood isn't over while there's an egg to come, or one that could still hatch.
-  claim if result == :finished {
-    @nest.eggs.size >= clutch and every egg in @nest.eggs {
-      egg.place is :hatched(_, _) or (egg.place is :on_bottom(_, ticks_left) and ticks_left <= 0)
-    }
+  // A brood is over just when there's no egg to come, and none that could still hatch.
+  spec is_settled = every egg in @nest.eggs {
+    egg.place is :hatched(_, _) or (egg.place is :on_bottom(_, ticks_left) and ticks_left <= 0)
   }
+
+  claim (result == :finished)
+    == (@courted_at is not none and @nest.eggs.size >= clutch and is_settled)
 
   if @courted_at is none { return :building }
   if @nest.eggs.size < clutch { return :spawning }
@@ -70,6 +73,13 @@ pub fn Tank.can_court(self) -> Bool { @courted_at is none and @raft_percent() >=
 pub fn Tank.court(edit self) {
   claim identical(self, Tank { ..old self, courted_at: @courted_at })
 
+  // She comes once, and just if he has half a raft.
+  claim if old @courted_at is none and 2 * @nest.bubbles.size >= @traits.size.raft {
+    @courted_at == @time
+  } else {
+    @courted_at == old @courted_at
+  }
+
   if @can_court() { @courted_at = @time }
 }
 
@@ -83,6 +93,12 @@ pub fn Tank.feed(edit self, shelter: Shelter) {
 
 // Lists all that he could do now, apart from breathing.
 pub fn Tank.errands(self) -> List<Errand> {
+  claim every job: Job {
+    every subject: Int {
+      @waiting_at(job, subject) is none or jobs.lists(result, job, subject)
+    }
+  }
+
   jobs.errands(@father, @nest, @water.flakes, @next_spot)
 }
 
@@ -106,6 +122,9 @@ pub fn Tank.tick(edit self, shelter: Shelter) {
       and old @courted_at is not none
       and is_newly_laid(@nest.eggs[old @nest.eggs.size])
   }
+
+  // Time alone never brings her in, or changes how he builds.
+  claim @courted_at == old @courted_at and @traits == old @traits
 
   // Every bubble ages, however it's sheltered.
   claim has_thinned(old @nest, @nest, 1)
@@ -221,7 +240,7 @@ fn Tank.work(edit self) {
 // Each bubble's film is a little different, so that a puff doesn't all pop at once.
 fn Tank.blow(edit self) {
   proved require not @father.needs_air()
-  claim @nest.eggs == old @nest.eggs
+  claim @nest.eggs == old @nest.eggs and @nest.next_id > old @nest.next_id
   claim every id, bubble in old @nest.bubbles { @nest.bubbles.get(id) == bubble }
 
   @father.puff()
