@@ -101,3 +101,21 @@ test "he brings an egg up to the raft, whether it's sinking or on the sand" {
 
   expect done == [retrieval, :tuck_egg] and tank.nest.census().in_nest == 1
 }
+
+// These were recorded before the page warned of any loss. Falls are listed in the order of Cause.
+test "the same tank, kept in the same way, hatches the same eggs as before" {
+  set_time_limit(120s)
+  large_mound = Traits { size: :large, site: :middle, shape: :mound }
+  calm = shelter_of(:gentle, [(:frogbit, 370), (:almond, 490)])
+  roof = shelter_of(:steady, [(:lily, 375), (:lily, 605), (:almond, 490)])
+  (inherited, arranged, feeds, hatched, ticks, falls) = each(
+    (large_mound, shelter_of(:gentle, [(:lily, 490)]), true, 13, 7808, [12, 6, 13, 49]),
+    (large_mound, shelter_of(:off, [(:lily, 490)]), false, 3, 8188, [0, 0, 10, 53]),
+    (huge_twins, roof, true, 25, 7879, [30, 5, 4, 0]),
+    (fine_mound, calm, true, 21, 6730, [5, 0, 24, 34]),
+  )
+
+  tank = raised(inherited, arranged, 1, feeds)
+  expect tank.nest.census().hatched == hatched and tank.time == ticks
+  expect Cause.all.map(cause => tank.falls.get(cause) else 0) == falls
+}
