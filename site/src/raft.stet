@@ -3,6 +3,7 @@ import ./nest { Nest }
 import ./shelter { Shelter }
 import ./space { Point, mm, second, tank_width }
 import ./traits { BubbleSize }
+import ./water { Water, harmless_staleness }
 
 pub table Cause | label: Str {
   age           | "Old age"
@@ -108,7 +109,7 @@ pub fn wear_at(x: Int, size: BubbleSize, shelter: Shelter, staleness: Int) -> (I
   claim if x <= tank_width { result.0 > 0 }
 
   by_current = shelter.current_at(x) * size.drag * 2
-  by_water = max(staleness - 40, 0) * 8
+  by_water = max(staleness - harmless_staleness, 0) * 8
   total = natural_wear + by_current + by_water
   cause: Cause = if max(by_current, by_water) <= natural_wear {
     :age
@@ -119,6 +120,17 @@ pub fn wear_at(x: Int, size: BubbleSize, shelter: Shelter, staleness: Int) -> (I
   }
 
   (if shelter.is_steeped(x) { total * 2 / 3 } else { total }, cause)
+}
+
+pub proof fn water_warns_of_its_wear(water: Water, x: Int, size: BubbleSize, shelter: Shelter) {
+  spec here = wear_at(x, size, shelter, water.staleness())
+  spec in_fresh_water = wear_at(x, size, shelter, 0)
+
+  // Water that gives no warning costs a bubble nothing, and is never blamed for a fall.
+  claim water.wears_bubbles() or (here == in_fresh_water and here.1 != :stale_water)
+
+  // There's no false alarm, however the bubble is sheltered.
+  claim if water.wears_bubbles() { here.0 > in_fresh_water.0 }
 }
 
 // Ages every bubble by a tick, and returns those that popped.

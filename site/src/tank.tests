@@ -119,3 +119,21 @@ test "the same tank, kept in the same way, hatches the same eggs as before" {
   expect tank.nest.census().hatched == hatched and tank.time == ticks
   expect Cause.all.map(cause => tank.falls.get(cause) else 0) == falls
 }
+
+test "his bubbles wear faster than in a new tank's water just while the water warns of it" {
+  set_time_limit(120s)
+  var tank = Tank(huge_twins, 1), warned = List<Bool>()
+  for flow in [Flow.gentle, :steady] {
+    arranged = shelter_of(flow, [(:almond, 490)])
+    for _ in 0..35 * second {
+      var refilled = Tank { ..tank, water: Water() }
+      is_warning = tank.water.wears_bubbles()
+      tank.tick(arranged)
+      refilled.tick(arranged)
+      expect (tank.nest.bubbles != refilled.nest.bubbles) == is_warning
+      if warned.last() != is_warning { warned.push(is_warning) }
+    }
+  }
+
+  expect warned == [false, true, false]
+}

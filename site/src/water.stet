@@ -12,6 +12,9 @@ const percent = 1000
 const fouling_rate = 12
 const clearing_rate = 25
 
+// Water wears bubbles once it's staler than this percentage.
+pub const harmless_staleness = 40
+
 pub data Flake { at: Point, age: Int }
 
 pub type Water { foulness: Int = 20 * percent, pub readonly flakes: List<Flake> = [] }
@@ -21,6 +24,13 @@ pub fn Water.new() -> Water { Water {} }
 
 // Returns a percentage.
 pub fn Water.staleness(self) -> Int { @foulness / percent }
+
+pub fn Water.wears_bubbles(self) -> Bool {
+  // That's when its gauge reads 59% fresh or under.
+  claim result == (100 - @staleness() <= 59)
+
+  @staleness() > harmless_staleness
+}
 
 pub fn Water.is_stale(self) -> Bool { @staleness() > settled_staleness(:gentle) }
 

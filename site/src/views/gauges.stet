@@ -12,14 +12,17 @@ pub view Gauges() {
     <Gauge
       label="Fresh water"
       percent={100 - keeper.tank.water.staleness()}
-      is_low={keeper.tank.water.is_stale()}
+      is_low={keeper.tank.water.wears_bubbles()}
+      warning="Wearing his bubbles"
     />
   </dl>
 }
 
-view Gauge(label: Str, percent: Int, is_low: Bool) {
+// The warning shows while the gauge is low.
+view Gauge(label: Str, percent: Int, is_low: Bool, warning: Str? = none) {
   <div class.low={is_low} style.--level="{percent}%">
     <dt>{label}</dt>
     <dd>"{percent}%"</dd>
+    if is_low and warning is some(words) { <dd class="alarm">{words}</dd> }
   </div>
 }
