@@ -32,6 +32,23 @@ pub view Description(traits: Traits) {
 pub view Sons(brood: Brood, on.close) {
   live father = keeper.family.father.name
 
+  // Another tab may change `brood` while the question is open, so the answer is about this copy.
+  var in_question: Brood? = none
+
+  // A task stops with its view, so the question goes if another tab settles it first.
+  task ask_to_try_again {
+    run while @in_question is not none
+
+    seen = copy @in_question else return
+    sons = if seen.sons.size == 1 { "son" } else { "sons" }
+    question = "Give up {@father}'s {sons}?"
+    if await dialog.confirm(question, accept: "Give up", is_destructive: true) {
+      keeper.try_again(seen)
+    }
+
+    @in_question = none
+  }
+
   <dialog.Dialog aria-label="His sons" class="sons" on.close={on.close()}>
     <h2>"Which of {@father}'s sons will build next?"</h2>
     <p class="muted">
@@ -41,7 +58,7 @@ pub view Sons(brood: Brood, on.close) {
       for son in brood.sons key son { <Son son={son}/> }
     </div>
     <footer>
-      <button class="ghost" on.click={keeper.try_again(brood)}>"Let {@father} try again"</button>
+      <button class="ghost" on.click={@in_question = brood}>"Let {@father} try again"</button>
       <button on.click={on.close()}>"Back to the tank"</button>
     </footer>
   </dialog.Dialog>

@@ -57,7 +57,95 @@ test "closing the choice of sons leaves it open for later" {
   tab.click("Meet his sons")
   expect tab.texts(css(".sons h3")) == ["Saffron", "Pico"]
   tab.click("Let Ember try again")
+  tab.click("Give up")
   expect father_shown(tab) == ["Ember", "generation 1"] and tab.is_visible("Bring in the female")
+}
+
+const three_sons: List<Text> = ["Saffron", "Pico", "Tamarind"]
+
+fn ask_to_try_again(tab: BrowserTab) {
+  tab.click("Meet his sons")
+  tab.click("Let {father_shown(tab)[0]} try again")
+  expect is_asking(tab)
+}
+
+fn is_asking(tab: BrowserTab) -> Bool { tab.count(css("dialog.confirm")) > 0 }
+
+test "the question names the father, and says whether he has one son or more" {
+  (hatches, question) = each(
+    ([some(10)], "Give up Ember's son?"),
+    ([11], "Give up Ember's sons?"),
+    ([25, 25], "Give up Tamarind's sons?"),
+  )
+
+  tab = open_tank()
+  tab.store(:local, "family", json.encode(family_after(hatches)))
+  ask_to_try_again(tab)
+  expect tab.is_visible(question)
+}
+
+test "declining keeps the same sons on offer, and accepting gives him an empty tank" {
+  set_time_limit(120s)
+  tab = open_after_hatching(25)
+  wait(5s)
+  saved = tab.stored(:local, "family")
+  ask_to_try_again(tab)
+  if each(true, false) { tab.click("Cancel") } else { tab.press("escape") }
+  expect not is_asking(tab) and tab.texts(css(".sons h3")) == three_sons
+  expect tab.stored(:local, "family") == saved
+  expect tab.name_of(css("#tank")) != "A gourami under a raft of 0 bubbles"
+
+  tab.reload()
+  wait(5s)
+  ask_to_try_again(tab)
+  expect tab.texts(css(".sons h3")) == three_sons
+  tab.click("Give up")
+  expect father_shown(tab) == ["Ember", "generation 1"] and tab.is_visible("Bring in the female")
+  expect tab.name_of(css("#tank")) == "A gourami under a raft of 0 bubbles"
+  expect tab.stored(:local, "family") == json.encode(family_after([]))
+}
+
+test "after declining, the keeper can ask again or choose a son" {
+  tab = open_after_hatching(25)
+  ask_to_try_again(tab)
+  tab.press("escape")
+  expect tab.is_focused("Let Ember try again")
+  tab.click("Let Ember try again")
+  tab.click("Cancel")
+  tab.click("Raise Pico")
+  expect father_shown(tab) == ["Pico", "generation 2"]
+}
+
+test "pressing Enter twice doesn't give up his sons" {
+  tab = open_after_hatching(25)
+  tab.click("Meet his sons")
+  tab.press_in("Let Ember try again", "enter")
+  expect is_asking(tab)
+  tab.press("enter")
+  expect tab.texts(css(".sons h3")) == three_sons
+}
+
+test "accepting doesn't give up a brood that another tab saved while the question was open" {
+  tab = open_after_hatching(5)
+  ask_to_try_again(tab)
+  larger = json.encode(family_after([25]))
+  tab.store(:local, "family", larger, is_heard: each(true, false))
+  tab.click("Give up")
+  expect tab.stored(:local, "family") == larger and tab.texts(css(".sons h3")) == three_sons
+}
+
+test "the question goes if another tab settles it, so it can't be taken for the next brood's" {
+  first = open_after_hatching(5)
+  second = open_tank()
+  for tab in [first, second] { ask_to_try_again(tab) }
+  if each(true, false) {
+    first.click("Give up")
+  } else {
+    first.click("Cancel")
+    first.click("Raise Saffron")
+  }
+
+  expect not is_asking(second) and second.is_visible("Bring in the female")
 }
 
 // Reads a row of pixels across the top of the first son's raft.
