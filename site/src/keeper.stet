@@ -1,4 +1,5 @@
 // The page's state, and all that the keeper can do to it.
+import router
 import storage
 import ./family { Brood, Family, Fish }
 import ./pose { Pose }
@@ -22,6 +23,13 @@ pub var pose = Pose {}
 
 // A brood that has ended in another tab waits until the one in this tank is over too.
 pub live ended_brood = if @tank.is_brooding() { none } else { @family.brood }
+
+// Eggs aren't saved, so leaving the page loses them.
+task ask_before_eggs_are_left {
+  run while @tank.is_brooding()
+
+  await router.ask_before_leaving("Leave his eggs? This brood will have to start again.")
+}
 
 // This is the part of a tick by which the tank is behind the clock, or ahead of it.
 var ticks_owed = 0.0

@@ -1,5 +1,5 @@
 import json
-import test_tabs { BrowserTab, css, open_blank_tab, wait }
+import test_tabs { BrowserTab, becomes_true, css, open_blank_tab, wait }
 import ./helpers { family_after, shelter_of }
 import ./page_helpers { bring_in_the_female, egg_counts, father_shown, gauge, open_tank }
 
@@ -103,4 +103,58 @@ test "a result that isn't this tank's says so" {
   tab = open_tank()
   tab.store(:local, "family", json.encode(family_after([25])))
   expect tab.texts(css(".prompt p")) == ["In an earlier brood, 25 of 30 eggs hatched."]
+}
+
+// The tab agrees to leave if it's asked.
+fn asks_at_reload(tab: BrowserTab) -> Bool {
+  before = tab.browser_messages().size
+  tab.reload()
+  tab.browser_messages()[before..] == ["Leave site?"]
+}
+
+test "the browser doesn't ask while he's building, but does as soon as she's brought in" {
+  set_time_limit(120s)
+  tab = open_tank()
+  tab.click("Add Lily pad")
+  expect becomes_true(1m, () => tab.is_enabled("Bring in the female"))
+  expect not asks_at_reload(tab)
+  bring_in_the_female(tab)
+  expect egg_counts(tab).sum() == 0 and asks_at_reload(tab)
+  expect tab.is_visible("Bring in the female") and not asks_at_reload(tab)
+}
+
+test "the browser asks while he's guarding, though another tab's brood is over" {
+  set_time_limit(300s)
+  tab = open_with_six_eggs()
+  wait(20s)
+  tab.store(:local, "family", json.encode(family_after([25])))
+  expect egg_counts(tab).sum() == 30 and asks_at_reload(tab)
+  expect egg_counts(tab).sum() == 0 and not asks_at_reload(tab)
+}
+
+test "the browser asks before a page with eggs is closed or left" {
+  set_time_limit(120s)
+  tab = open_with_six_eggs()
+
+  // A closed tab can't be questioned, so another reads what the browser showed.
+  witness = open_blank_tab()
+  if each(true, false) { tab.close() } else { tab.visit("/?elsewhere") }
+  expect witness.browser_messages() == ["Leave site?"]
+}
+
+test "the browser doesn't ask once all thirty have hatched or been lost" {
+  set_time_limit(400s)
+  tab = open_with_six_eggs()
+  while egg_counts(tab)[4] + tab.count(css(".beads .lost")) < 30 { wait(3s) }
+
+  // This brood also shows that the cure for stale water reaches the page.
+  expect tab.texts(css(".prompt p"))[0].ends_with("fewer leftovers keep it fresh.")
+  expect not asks_at_reload(tab)
+}
+
+test "the browser doesn't ask about eggs that went when another tab chose a son" {
+  set_time_limit(120s)
+  tab = open_with_six_eggs()
+  tab.store(:local, "family", json.encode(family_after([25, none])))
+  expect not asks_at_reload(tab)
 }
