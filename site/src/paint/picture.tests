@@ -1,9 +1,10 @@
-// Reads the fish, the bubbles and the eggs back from the canvas.
+// Reads both fish, the bubbles, the eggs, the drips and the food back from the canvas.
 import math { tau }
 import test_tabs { TestColor, css }
+import ../drips { swelling_time }
 import ../egg { Egg }
 import ../seeds { Seeds }
-import ../space { Point, mm, tank_depth }
+import ../space { Point, mm, second, tank_depth, tank_width }
 import ../twin { KnownSeed, Twin }
 
 with test_tabs, Seeds = KnownSeed {}
@@ -150,4 +151,87 @@ test "an egg in the nest is drawn in its own bubble, until it hatches there" {
     // The other eggs in its bubble may hide all of a new fry but its eye.
     if egg.place is :hatched(at, _) { expect colors_around(twin, at, 1.0, 6).any(is_dark_brown) }
   }
+}
+
+// `height` is in millimeters above the water. The lid is at 84.
+fn shows_drip(twin: Twin, x: Int, height: Int) -> Bool {
+  color = color_by(twin, Point { x, y: -height * mm }, 0.0, 0.0)
+  color.g > 170 and color.b > 190
+}
+
+test "a drip is drawn where it swells and where it falls, and not at its mirror image" {
+  set_time_limit(300s)
+  var twin = Twin(), sides = Set<Bool>(), falls = 0
+  for _ in 0..15 {
+    twin.run_for(1)
+    drips = twin.tank.drips
+    for drip in drips {
+      // A new drip is too small to read, and one that has nearly landed may be among the bubbles.
+      if second * 3 / 2 <= drip.age <= swelling_time {
+        expect shows_drip(twin, drip.x, 81)
+        mirrored = tank_width - drip.x
+        is_off_center = (drip.x - tank_width / 2).abs() >= 100 * mm
+        if is_off_center and drips.all(other => (other.x - mirrored).abs() > 10 * mm) {
+          expect not shows_drip(twin, mirrored, 81)
+          sides.add(drip.x < mirrored)
+        }
+      } else if second / 5 <= drip.age - swelling_time <= second * 2 / 5 {
+        expect not shows_drip(twin, drip.x, 81)
+        expect [70, 60, 50, 40, 30].any(height => shows_drip(twin, drip.x, height))
+        falls += 1
+      }
+    }
+  }
+
+  expect sides.size == 2 and falls > 0
+}
+
+// He's orange, with less blue in him than a flake has.
+fn shows_flake(twin: Twin, at: Point) -> Bool {
+  colors_around(twin, at, 1.0, 3)
+    .any(color => { color.r > 220 and 85 < color.g < 110 and 65 < color.b < 90 })
+}
+
+test "each flake is drawn where it floats or sinks, until it's eaten" {
+  set_time_limit(300s)
+  var twin = Twin(), sinking = 0
+  twin.feed()
+  twin.run_for(1)
+  expect twin.tank.father.belly_percent() > 90 and twin.tank.water.flakes.size == 5
+  while twin.tank.water.flakes.size > 2 {
+    before = copy twin.tank.water.flakes
+    for flake in before { expect shows_flake(twin, flake.at) }
+    sinking += before.count(flake => flake.at.y > 10 * mm)
+    twin.run_for(1)
+    for flake in before {
+      if twin.tank.water.flakes.all(other => other.at.distance_to(flake.at) > 10 * mm) {
+        expect not shows_flake(twin, flake.at)
+      }
+    }
+  }
+
+  expect sinking > 0
+}
+
+fn is_silver(color: TestColor) -> Bool { [color.r, color.g, color.b].all(part => 135 < part < 225) }
+
+// Counts how many of four points on her flank show her. It's just above the eggs that she lays.
+fn female_shown(twin: Twin, at: Point) -> Int {
+  [-10.0, 0.0, 15.0, 30.0].count(across => is_silver(color_by(twin, at, across, -24.0)))
+}
+
+// He's drawn in front of her, but with this seed he's clear of her flank whenever it's read.
+test "the female is drawn at the spawning place while she lays, and not before or after" {
+  set_time_limit(300s)
+  var twin = Twin()
+  place = twin.tank.spawning_place()
+  twin.run_for(6)
+  expect female_shown(twin, place) == 0
+  twin.court()
+  twin.run_for(6)
+  expect [-80, 0, 110].map(across => female_shown(twin, place.moved(across * mm, 0))) == [0, 4, 0]
+  twin.run_until(tank => tank.nest.eggs.size > 18 and tank.father.at.distance_to(place) > 150 * mm)
+  expect female_shown(twin, place) == 4
+  twin.run_for(10)
+  expect female_shown(twin, place) == 0
 }
