@@ -9,7 +9,7 @@ import ./raft { Cause, Pop, has_thinned, only_dropped }
 import ./shelter { Shelter }
 import ./space { Point, mm, second, tank_width }
 import ./traits { Traits }
-import ./water { Water }
+import ./water { Flake, Water, after_drifting }
 
 pub const clutch = 30
 const eggs_in_a_batch = 6
@@ -142,6 +142,9 @@ pub fn Tank.tick(edit self, shelter: Shelter) {
   claim old @father.needs_air() or is_best_of(old @errands(), @errand, old @father.at)
   claim old @father.needs_air() or carries_out(old self, self)
 
+  // The flake that he eats is the one that goes. Any other only goes by sinking to the bottom.
+  claim @water.flakes == after_drifting(uneaten(old self, self))
+
   // That's the job that the page said was on his mind.
   claim @errand.job == old @next_errand().job
 
@@ -188,7 +191,15 @@ spec fn carries_out(before: Tank, after: Tank) -> Bool {
   }
 }
 
+// If his belly has filled, this leaves out the flake that he was after.
+spec fn uneaten(before: Tank, after: Tank) -> [Flake] {
+  (flakes, meal) = (before.water.flakes, after.errand.subject)
+  has_eaten = after.father.belly_percent() > before.father.belly_percent()
+  if has_eaten and 0 <= meal < flakes.size { flakes[..meal] + flakes[meal + 1..] } else { flakes }
+}
+
 fn Tank.move_father(edit self, shelter: Shelter) {
+  claim @water.flakes == uneaten(old self, self)
   claim @nest.eggs.size == old @nest.eggs.size
   claim every i, egg in old @nest.eggs {
     @nest.eggs[i] == egg

@@ -137,3 +137,17 @@ test "his bubbles wear faster than in a new tank's water just while the water wa
 
   expect warned == [false, true, false]
 }
+
+test "the flake that he eats is the one that goes" {
+  var tank = Tank(fine_mound, 1)
+  while not tank.father.is_hungry() { tank.tick(Shelter()) }
+
+  // The flakes are 22 mm apart from left to right, and the pinch falls to one side of him.
+  (offset, nearest) = each((-150 * mm, 4), (150 * mm, 0))
+  tank.water.feed(tank.father.at.x + offset)
+  var places = tank.water.flakes.map(flake => flake.at.x)
+  while tank.father.is_hungry() { tank.tick(Shelter()) }
+  eaten = places.remove(nearest)
+  expect tank.father.at.reaches(Point { x: eaten })
+  expect tank.water.flakes.map(flake => flake.at.x) == places and places.size == 4
+}

@@ -54,8 +54,20 @@ pub fn Water.feed(edit self, x: Int) {
 
 pub fn Water.remove_flake(edit self, index: Int) { _ = @flakes.remove(index) }
 
+// Gives these flakes as they are a tick later, without any that have reached the bottom.
+pub spec fn after_drifting(flakes: [Flake]) -> [Flake] {
+  flakes.map(drifted).filter(flake => flake.at.y < tank_depth)
+}
+
+fn drifted(flake: Flake) -> Flake {
+  sunk = if flake.age >= floating_time { flake_speed } else { 0 }
+  Flake { at: flake.at.moved(0, sunk), age: flake.age + 1 }
+}
+
 // Lets a tick pass. A flake that reaches the bottom rots there.
 pub fn Water.tick(edit self, flow: Flow) {
+  claim @flakes == after_drifting(old @flakes)
+
   for edit flake in @flakes {
     flake.age += 1
     if flake.age > floating_time { flake.at.y += flake_speed }
