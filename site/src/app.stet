@@ -1,4 +1,5 @@
 import widgets/dialog
+import ./family { Family }
 import ./keeper
 import ./seeds { RandomSeeds, Seeds }
 import ./views/controls { Controls }
@@ -10,6 +11,11 @@ import ./views/mind { Mind }
 import ./views/prompt { Prompt }
 
 with Seeds = RandomSeeds {}
+
+// The page gives up no sons unless the keeper has agreed.
+claim before keeper.try_again(brood) { brood.sons.is_empty() or dialog.confirm returned true }
+claim before keeper.start_new_line() { dialog.confirm returned true }
+claim never uses Family.try_again except [keeper.try_again]
 
 view Page() {
   <main class="dark">
