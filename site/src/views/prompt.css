@@ -7,3 +7,8 @@ button { flex: none }
   .prompt { min-height: 5rem }
   p { font-size: 1rem }
 }
+
+/* The longest report takes five lines here. */
+@media (width < 22.5rem) {
+  .prompt { min-height: 6.25rem }
+}
