@@ -35,13 +35,9 @@ pub fn report(brood: Brood, tank: Tank) -> Text {
 // Names whatever has dropped the most eggs.
 fn blame(falls: Map<Cause, Int>) -> Text {
   cause = falls.keys().max_by(cause => falls[cause]) else return ""
-  cure = if cause == :stale_water {
-    " A stronger filter and fewer leftovers keep it fresh."
-  } else {
-    ""
-  }
-
-  "{cause.label} caused {falls[cause]} of {falls.values().sum().with_noun("fall", "falls")}.{cure}"
+  cure = if cause == :stale_water { " {cause.reason.cure}" } else { "" }
+  all = falls.values().sum().with_noun("fall", "falls")
+  "{cause.reason.label} caused {falls[cause]} of {all}.{cure}"
 }
 
 expect blame(Map()) == ""

@@ -1,4 +1,5 @@
 // One egg, and what time does to it when nobody helps.
+import ./losses { Fall }
 import ./space { Point, mm, second, tank_depth, tank_width }
 
 pub const incubation = 60 * second
@@ -13,7 +14,7 @@ pub type Place =
   | on_bottom(x: Int, ticks_left: Int)
   | hatched(at: Point, age: Int)
 
-pub data Egg { place: Place, growth: Int = 0 }
+pub data Egg { place: Place, growth: Int = 0, last_fall: Fall }
 
 const rescue_time = 8 * second
 

@@ -1,6 +1,7 @@
 // The raft and its eggs. Only this file can move an egg or remove a bubble, so the claims on Nest
 // hold whatever the father, the water and the keeper do.
 import ./egg { Egg, incubation, moves_unaided }
+import ./losses { Fall, Reason }
 import ./space { Point, second }
 import ./traits { BubbleSize }
 
@@ -59,12 +60,13 @@ pub fn Nest.move_bubble(edit self, id: Int, to: Point) {
 }
 
 // Wears a bubble's film. If that pops it, this returns the number of eggs that it dropped.
-pub fn Nest.wear(edit self, id: Int, amount: Int) -> Int? {
+pub fn Nest.wear(edit self, id: Int, amount: Int, reason: Reason) -> Int? {
   // The eggs of a popped bubble sink from where it was, and no others are touched.
   claim @eggs.size == old @eggs.size
   claim every i, egg in old @eggs {
     if result is not none and egg.place == :in_nest(id) {
-      @eggs[i] == Egg { ..egg, place: :sinking((old @bubbles)[id].at) }
+      at = (old @bubbles)[id].at
+      @eggs[i] == Egg { ..egg, place: :sinking(at), last_fall: Fall { reason, x: at.x } }
     } else {
       @eggs[i] == egg
     }
@@ -91,7 +93,10 @@ pub fn Nest.wear(edit self, id: Int, amount: Int) -> Int? {
 
   dropped = @held_by(id)
   for edit egg in @eggs {
-    if egg.place == :in_nest(id) { egg.place = :sinking(bubble.at) }
+    if egg.place == :in_nest(id) {
+      egg.place = :sinking(bubble.at)
+      egg.last_fall = Fall { reason, x: bubble.at.x }
+    }
   }
 
   @bubbles.swap_remove(id)
@@ -100,9 +105,10 @@ pub fn Nest.wear(edit self, id: Int, amount: Int) -> Int? {
 
 // A new egg has no bubble yet, so it starts out sinking.
 pub fn Nest.lay(edit self, at: Point) {
-  claim @eggs == old @eggs + [Egg { place: :sinking(at) }]
+  claim @eggs
+    == old @eggs + [Egg { place: :sinking(at), last_fall: Fall { reason: :missed, x: at.x } }]
 
-  @eggs.push(Egg { place: :sinking(at) })
+  @eggs.push(Egg { place: :sinking(at), last_fall: Fall { reason: :missed, x: at.x } })
 }
 
 // Takes an egg into his mouth, if it's loose, he can reach it and he has room.

@@ -18,9 +18,22 @@ fn pass(edit nest: Nest, ticks: Int) {
 test "a popped bubble drops its own eggs and no others" {
   var nest = nest_with(3)
   for i, id in [0, 1, 0] { expect nest.pick_up(i, here) and nest.tuck(id, here) }
-  expect nest.wear(0, 9) is none
-  expect nest.wear(0, 1) == 2
+  expect nest.wear(0, 9, :age) is none
+  expect nest.wear(0, 1, :age) == 2
   expect nest.eggs.map(egg => egg.place) == [:sinking(here), :in_nest(1), :sinking(here)]
+}
+
+test "an egg remembers where it was laid, and then only its last fall" {
+  var nest = nest_with(3)
+  for i in 0..3 { expect nest.pick_up(i, here) }
+  expect nest.tuck(0, here) and nest.tuck(0, here)
+  nest.move_bubble(0, here.moved(5 * mm, 0))
+  expect nest.wear(0, 10, :drip) == 2
+  expect nest.pick_up(0, here) and nest.tuck(1, here)
+  nest.move_bubble(1, here.moved(90 * mm, 0))
+  expect nest.wear(1, 9, :current) is none and nest.wear(1, 1, :age) == 1
+  expect nest.eggs.map(egg => (egg.last_fall.reason, egg.last_fall.x / mm))
+    == [(:age, 490), (:drip, 405), (:missed, 400)]
 }
 
 test "his mouth holds four eggs, and a middling bubble two" {

@@ -1,15 +1,17 @@
 // How bubbles float, cling, age and pop.
+import ./losses { Reason }
 import ./nest { Nest }
 import ./shelter { Shelter }
 import ./space { Point, mm, second, tank_width }
 import ./traits { BubbleSize }
 import ./water { Water, harmless_staleness }
 
-pub table Cause | label: Str {
-  age           | "Old age"
-  current       | "The current"
-  drip          | "Drips"
-  stale_water   | "Stale water"
+// What pops a bubble, and the reason that its eggs are lost if they never get into another.
+pub table Cause | reason: Reason {
+  age           | :age
+  current       | :current
+  drip          | :drip
+  stale_water   | :stale_water
 }
 
 pub data Pop { at: Point, cause: Cause, eggs: Int }
@@ -151,7 +153,9 @@ pub fn age(edit nest: Nest, shelter: Shelter, staleness: Int) -> List<Pop> {
     }
 
     (amount, cause) = wear_at(bubble.at.x, nest.size, shelter, staleness)
-    if nest.wear(id, amount) is some(eggs) { pops.push(Pop { at: bubble.at, cause, eggs }) }
+    if nest.wear(id, amount, cause.reason) is some(eggs) {
+      pops.push(Pop { at: bubble.at, cause, eggs })
+    }
   }
 
   pops
@@ -167,7 +171,7 @@ pub fn splash(edit nest: Nest, shelter: Shelter, x: Int) -> List<Pop> {
   for id, bubble in copy nest.bubbles {
     is_hit = (bubble.at.x - x).abs() <= nest.size.radius + nest.size.splash
     if not is_hit or shelter.is_roofed(bubble.at.x) { continue }
-    if nest.wear(id, bubble.film) is some(eggs) {
+    if nest.wear(id, bubble.film, :drip) is some(eggs) {
       pops.push(Pop { at: bubble.at, cause: :drip, eggs })
     }
   }

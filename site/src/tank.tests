@@ -1,4 +1,5 @@
 import ./helpers { shelter_of }
+import ./losses { Reason }
 import ./shelter { Flow, Plant }
 import ./space { tank_depth }
 import ./traits { BubbleSize, Shape, Site }
@@ -72,6 +73,31 @@ test "every fall from the nest is put down to a cause" {
 
   expect tank.falls.values().sum() == seen
   expect tank.falls[:drip] > seen / 2
+}
+
+// This follows each egg from outside the tank, and takes its cause from the count of falls.
+test "an egg's last fall has the cause that was counted, and the place that it sank from" {
+  set_time_limit(120s)
+  arranged = shelter_of(:gentle, [(:lily, 490)])
+  var tank = courted(Traits { size: :large, site: :middle, shape: :mound }, 1)
+  var seen = Set<Reason>()
+  while tank.stage() != :finished {
+    (before, counted) = (copy tank.nest.eggs, copy tank.falls)
+    if tank.father.is_hungry() and tank.water.flakes.is_empty() { tank.feed(arranged) }
+    tank.tick(arranged)
+    causes = Cause.all.filter(cause => tank.falls.get(cause) != counted.get(cause))
+    for i, egg in tank.nest.eggs {
+      if egg.place is :sinking(at) and before.get(i)?.place is not some(:sinking(_)) {
+        names = if i < before.size { causes.map(cause => cause.name) } else { ["missed"] }
+        expect names.has(egg.last_fall.reason.name) and egg.last_fall.x == at.x
+        seen.add(egg.last_fall.reason)
+      } else {
+        expect egg.last_fall == before[i].last_fall
+      }
+    }
+  }
+
+  expect seen.size == 5
 }
 
 test "every kind of father sees a brood to its end, under a keeper who acts at random" {
