@@ -26,7 +26,7 @@ pub fn advise(tank: Tank) -> Text {
 pub fn report(brood: Brood, tank: Tank) -> Text {
   outcome = "{brood.hatched} of {clutch} eggs hatched."
   if tank.stage() == :finished and tank.nest.census().hatched == brood.hatched {
-    "{outcome} {blame(tank.falls)}"
+    if tank.losses().lesson() is some(lesson) { "{outcome} {lesson}" } else { outcome }
   } else {
     "In an earlier brood, {outcome}"
   }

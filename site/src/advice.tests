@@ -1,5 +1,5 @@
 import ./family { Family }
-import ./helpers { shelter_of }
+import ./helpers { raised_under_a_lily, shelter_of }
 import ./shelter { Shelter }
 
 const cure = "A stronger filter and fewer leftovers keep it fresh."
@@ -25,7 +25,7 @@ fn keep_until(edit tank: Tank, arranged: Shelter, condition: fn(Tank) -> Bool) {
   }
 }
 
-test "the line gives the cure during a brood and after it" {
+test "the line gives the cure for stale water during a brood" {
   roof = shelter_of(:gentle, [(:lily, 490)])
   var tank = Tank(Family().father.traits, 1)
   keep_until(edit tank, roof, now => now.can_court())
@@ -34,11 +34,27 @@ test "the line gives the cure during a brood and after it" {
   (stale, all) = (tank.falls[:stale_water], tank.falls.values().sum())
   expect advise(tank)
     == "Each egg needs a minute in the nest. Stale water caused {stale} of {all} falls. {cure}"
+}
 
-  keep_until(edit tank, roof, now => now.stage() == :finished)
-  (hatched, falls) = (tank.nest.census().hatched, tank.falls)
-  expect report(Brood { hatched, sons: [] }, tank)
-    == "{hatched} of 30 eggs hatched. Stale water caused {falls[:stale_water]} of {falls.values().sum()} falls. {cure}"
+fn line_after(tank: Tank) -> Text {
+  report(Brood { hatched: tank.nest.census().hatched, sons: [] }, tank)
+}
+
+test "after a brood, the line blames what lost the most eggs, and not what dropped the most" {
+  tank = raised_under_a_lily(1)
+  expect blame(tank.falls) == "Stale water caused 37 of 62 falls. {cure}"
+  expect line_after(tank)
+    == "13 of 30 eggs hatched. The current cost 9 eggs. Frogbit to the left of the raft calms it."
+}
+
+test "missed catches are blamed when they tie with old age" {
+  expect line_after(raised_under_a_lily(3))
+    == "16 of 30 eggs hatched. Missed catches cost 6 eggs. Shelter his raft, and bring her in while it's young."
+}
+
+test "the cure for a father who was never fed is food" {
+  expect line_after(raised_under_a_lily(1, feeds: false, court_from: 35))
+    == "3 of 30 eggs hatched. Stale water cost 16 eggs. He was hungry, so feed him sooner."
 }
 
 test "the advice about stale water waits until it's under 45% fresh" {

@@ -1,6 +1,7 @@
 import ./family { Family }
 import ./shelter { Flow, Plant, Shelter }
-import ./space { mm }
+import ./space { mm, second }
+import ./tank { Tank }
 
 // Arranges a shelter from each leaf's plant and its distance from the left glass in millimeters.
 pub fn shelter_of(flow: Flow, leaves: [(Plant, Int)]) -> Shelter {
@@ -24,4 +25,18 @@ pub fn family_after(hatches: [Int?]) -> Family {
   }
 
   family
+}
+
+// Plays Ember's brood on Gentle, with one lily pad at 490 mm. She's brought in at the first chance
+// from `court_from` seconds on. A keeper who feeds does so whenever he's hungry and there's no food.
+pub fn raised_under_a_lily(seed: Int, feeds: Bool = true, court_from: Int = 0) -> Tank {
+  roof = shelter_of(:gentle, [(:lily, 490)])
+  var tank = Tank(Family().father.traits, seed)
+  while tank.stage() != :finished {
+    if tank.time >= court_from * second { tank.court() }
+    if feeds and tank.father.is_hungry() and tank.water.flakes.is_empty() { tank.feed(roof) }
+    tank.tick(roof)
+  }
+
+  tank
 }

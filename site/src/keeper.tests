@@ -147,8 +147,9 @@ test "the browser doesn't ask once all thirty have hatched or been lost" {
   tab = open_with_six_eggs()
   while egg_counts(tab)[4] + tab.count(css(".beads .lost")) < 30 { wait(3s) }
 
-  // This brood also shows that the cure for stale water reaches the page.
-  expect tab.texts(css(".prompt p"))[0].ends_with("fewer leftovers keep it fresh.")
+  // This brood also shows that the lesson reaches the page. Nobody has fed him.
+  expect tab.texts(css(".prompt p"))
+    == ["4 of 30 eggs hatched. Stale water cost 14 eggs. He was hungry, so feed him sooner."]
   expect not asks_at_reload(tab)
 }
 

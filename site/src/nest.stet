@@ -33,6 +33,8 @@ pub fn Nest.new(size: BubbleSize) -> Nest { Nest { size } }
 
 pub fn Nest.carried(self) -> Int { @eggs.count(egg => egg.place == :in_mouth) }
 
+pub fn Nest.lost(self) -> Int { @eggs.count(egg => egg.is_lost()) }
+
 pub fn Nest.held_by(self, id: Int) -> Int { @eggs.count(egg => egg.place == :in_nest(id)) }
 
 pub fn Nest.has_room_in(self, id: Int) -> Bool { @held_by(id) < @size.holds }

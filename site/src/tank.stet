@@ -4,6 +4,7 @@ import ./drips { Drip }
 import ./egg_rules { is_brooded, is_newly_laid, may_become }
 import ./father { Father, climbing_speed }
 import ./jobs { Errand, Job }
+import ./losses { Losses }
 import ./nest { Bubble, Nest, fresh_film, is_caught, is_tucked, mouthful }
 import ./raft { Cause, Pop, has_thinned, only_dropped }
 import ./shelter { Shelter }
@@ -33,6 +34,7 @@ pub type Tank {
   pub readonly time: Int = 0,
   // How many eggs have fallen from the nest, for each cause.
   pub readonly falls: Map<Cause, Int> = Map(),
+  lost_while_hungry: Int = 0,
   courted_at: Int? = none,
   next_spot: Int,
   rng: Rng,
@@ -64,6 +66,11 @@ pub fn Tank.stage(self) -> Stage {
 }
 
 pub fn Tank.is_brooding(self) -> Bool { @stage() is :spawning | :guarding }
+
+pub fn Tank.losses(self) -> Losses {
+  falls = @nest.eggs.filter(egg => egg.is_lost()).map(egg => egg.last_fall)
+  Losses { falls, while_hungry: @lost_while_hungry }
+}
 
 pub fn Tank.raft_percent(self) -> Int { min(@nest.bubbles.size * 100 / @traits.size.raft, 100) }
 
@@ -157,7 +164,7 @@ pub fn Tank.tick(edit self, shelter: Shelter) {
   @ripples.retain(ripple => @time - ripple.time < second)
   @move_father(shelter)
   prove old @father.needs_air() or carries_out(old self, self)
-  @nest.age_eggs(shelter.flow.strength / 3)
+  @age_eggs(shelter)
   @weather_raft(shelter)
   prove old @father.needs_air() or carries_out(old self, self)
   @water.tick(shelter.flow)
@@ -261,6 +268,12 @@ fn Tank.blow(edit self) {
     film = fresh_film * @father.vigor() * @rng.between(75, 125) / 10_000
     @nest.add_bubble(Bubble { at, film })
   }
+}
+
+fn Tank.age_eggs(edit self, shelter: Shelter) {
+  lost_before = @nest.lost()
+  @nest.age_eggs(shelter.flow.strength / 3)
+  if @father.is_hungry() { @lost_while_hungry += @nest.lost() - lost_before }
 }
 
 fn Tank.weather_raft(edit self, shelter: Shelter) {

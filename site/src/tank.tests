@@ -1,5 +1,7 @@
+import ./advice { report }
+import ./family { Brood }
 import ./helpers { shelter_of }
-import ./losses { Reason }
+import ./losses { Fall, Reason }
 import ./shelter { Flow, Plant }
 import ./space { tank_depth }
 import ./traits { BubbleSize, Shape, Site }
@@ -98,6 +100,53 @@ test "an egg's last fall has the cause that was counted, and the place that it s
   }
 
   expect seen.size == 5
+}
+
+// Puts a loose egg in a new bubble at x millimeters, as if he had caught it and tucked it in.
+fn tuck_at(edit nest: Nest, index: Int, x: Int, film: Int = fresh_film) {
+  (id, at) = (nest.next_id, Point { x: x * mm })
+  nest.add_bubble(Bubble { at, film })
+  loose = nest.eggs[index].loose_at() else panic("the egg is loose")
+  expect nest.pick_up(index, loose) and nest.tuck(id, at)
+}
+
+test "an egg that falls twice is put down to its second fall, unless it hatches after all" {
+  var tank = courted(huge_twins, 1), nest = Nest(:huge)
+  for i in 0..clutch {
+    nest.lay(Point { x: 490 * mm })
+    tuck_at(edit nest, i, if i == 0 { 200 } else { 490 })
+  }
+
+  expect raft.splash(edit nest, Shelter(), 200 * mm).size == 1
+  tuck_at(edit nest, 0, 650, film: 1)
+  expect raft.age(edit nest, shelter_of(:off, []), 0).size == 1
+  is_saved = each(false, true)
+  if is_saved { tuck_at(edit nest, 0, 300) }
+
+  // The current carries it away from where it fell.
+  for _ in 0..60 * second { nest.age_eggs(10) }
+  tank.nest = nest
+  line = report(Brood { hatched: nest.census().hatched, sons: [] }, tank)
+  if is_saved {
+    expect line == "30 of 30 eggs hatched." and tank.losses().falls == []
+  } else {
+    expect line == "29 of 30 eggs hatched. Old age cost 1 egg. An almond leaf makes bubbles last."
+    expect tank.losses().falls == [Fall { reason: :age, x: 650 * mm }]
+  }
+}
+
+test "he counts as hungry by his belly at the moment that an egg is lost, and only then" {
+  set_time_limit(120s)
+  var tank = courted(fine_mound, 1), bellies = List<Int>()
+  while tank.stage() != :finished {
+    if tank.father.belly_percent() < 10 and tank.water.flakes.is_empty() { tank.feed(Shelter()) }
+    tank.tick(Shelter())
+    lost = tank.nest.eggs.count(egg => egg.place is :on_bottom(_, 0))
+    bellies.grow_by(lost - bellies.size, tank.father.belly_percent())
+  }
+
+  expect tank.losses().while_hungry == bellies.count(belly => belly < 30)
+  expect 0 < tank.losses().while_hungry < bellies.size
 }
 
 test "every kind of father sees a brood to its end, under a keeper who acts at random" {

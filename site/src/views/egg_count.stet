@@ -3,7 +3,7 @@ import ../keeper
 
 pub view EggCount() {
   live census = keeper.tank.nest.census()
-  live lost = keeper.tank.nest.eggs.count(egg => egg.is_lost())
+  live lost = keeper.tank.nest.lost()
 
   <section class="eggs">
     <h2>"The eggs" <small>"{keeper.tank.nest.eggs.size} laid, {@lost} lost"</small></h2>
