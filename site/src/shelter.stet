@@ -41,6 +41,15 @@ pub fn Shelter.new() -> Shelter { Shelter {} }
 
 pub fn Shelter.is_full(self) -> Bool { @leaves.size == max_leaves }
 
+// Says whether two shelters have the same filter and leaves, in whatever order those were floated.
+pub fn Shelter.matches(self, other: Shelter) -> Bool {
+  @flow == other.flow
+    and @leaves.size == other.leaves.size
+    and @leaves.all(leaf => @count_of(leaf) == other.count_of(leaf))
+}
+
+fn Shelter.count_of(self, leaf: Leaf) -> Int { @leaves.count(other => other == leaf) }
+
 // Floats a new leaf well away from the others, if there's room for one.
 pub fn Shelter.add(edit self, plant: Plant) {
   if @is_full() { return }

@@ -9,6 +9,7 @@ import ./nest { Bubble, Nest, fresh_film, is_caught, is_tucked, mouthful }
 import ./raft { Cause, Pop, has_thinned, only_dropped }
 import ./shelter { Shelter }
 import ./space { Point, mm, second, tank_width }
+import ./stints { Stints }
 import ./traits { Traits }
 import ./water { Flake, Water, after_drifting }
 
@@ -34,6 +35,8 @@ pub type Tank {
   pub readonly time: Int = 0,
   // How many eggs have fallen from the nest, for each cause.
   pub readonly falls: Map<Cause, Int> = Map(),
+  // These run from when she's brought in until the brood is over.
+  pub readonly stints: Stints = Stints(),
   lost_while_hungry: Int = 0,
   courted_at: Int? = none,
   next_spot: Int,
@@ -160,6 +163,7 @@ pub fn Tank.tick(edit self, shelter: Shelter) {
     every egg in old @nest.eggs { egg.loose_at() is none }
   }
 
+  if @is_brooding() { @stints.tick(shelter) }
   @time += 1
   @ripples.retain(ripple => @time - ripple.time < second)
   @move_father(shelter)

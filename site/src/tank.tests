@@ -149,6 +149,36 @@ test "he counts as hungry by his belly at the moment that an egg is lost, and on
   expect 0 < tank.losses().while_hungry < bellies.size
 }
 
+test "a brood's shelter leaves out the time before she's brought in and after it's over" {
+  set_time_limit(120s)
+  (bare, roof) = (shelter_of(:gentle, []), shelter_of(:gentle, [(:lily, 490)]))
+  var tank = Tank(Traits { size: :huge, site: :middle, shape: :sheet }, 1)
+  while tank.time < 120 * second or not tank.can_court() {
+    if tank.father.is_hungry() and tank.water.flakes.is_empty() { tank.feed(bare) }
+    tank.tick(bare)
+  }
+
+  tank.court()
+  is_changed = each(true, false)
+  while tank.stage() != :finished {
+    elapsed = tank.time_since_courting() else panic("she has come")
+    shelter = if is_changed and elapsed < 5 * second {
+      bare
+    } else if is_changed and elapsed >= 80 * second {
+      shelter_of(:steady, [(:lily, 490)])
+    } else {
+      roof
+    }
+
+    if tank.father.is_hungry() and tank.water.flakes.is_empty() { tank.feed(shelter) }
+    tank.tick(shelter)
+  }
+
+  expect tank.time_since_courting() is some(length) and 80 * second < length < 155 * second
+  for _ in 0..180 * second { tank.tick(bare) }
+  expect tank.stints.longest() == roof and tank.stints.has_changed() == is_changed
+}
+
 test "every kind of father sees a brood to its end, under a keeper who acts at random" {
   set_time_limit(180s)
   inherited = Traits { size: each(BubbleSize.all), site: each(Site.all), shape: each(Shape.all) }
