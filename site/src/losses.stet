@@ -1,4 +1,5 @@
 // Why eggs are lost, and what the keeper can learn from that.
+import json { Json }
 
 pub table Reason | label: Str       | cure: Str {
   missed         | "Missed catches" | "Shelter his raft, and bring her in while it's young."
@@ -10,10 +11,10 @@ pub table Reason | label: Str       | cure: Str {
 
 // Why an egg began to sink, and how far across the tank it was. Being laid is its first fall, so
 // one that's lost without ever having been in a bubble is a missed catch.
-pub data Fall { reason: Reason, x: Int }
+pub data Fall is Json { reason: Reason, x: Int }
 
 // The last fall of each egg that a brood has lost, and at how many of those losses he was hungry.
-pub data Losses { falls: List<Fall>, while_hungry: Int }
+pub data Losses is Json { falls: List<Fall>, while_hungry: Int }
 
 pub fn Losses.cost(self, reason: Reason) -> Int { @falls.count(fall => fall.reason == reason) }
 
