@@ -4,6 +4,7 @@ import ./keeper
 import ./seeds { RandomSeeds, Seeds }
 import ./views/controls { Controls }
 import ./views/egg_count { EggCount }
+import ./views/entries { Entries }
 import ./views/gauges { Gauges }
 import ./views/glass { Glass }
 import ./views/lineage { Description, Forebears }
@@ -33,6 +34,7 @@ view Page() {
       <Mind/>
     </aside>
     if not keeper.family.forebears.is_empty() { <Forebears/> }
+    <Entries/>
     <dialog.ConfirmDialog/>
   </main>
 }

@@ -2,6 +2,7 @@
 import router
 import storage
 import ./family { Brood, Family, Fish }
+import ./logbook { Entry, Logbook }
 import ./pose { Pose }
 import ./seeds { Seeds }
 import ./shelter { Flow, Plant, Shelter }
@@ -13,8 +14,10 @@ const longest_frame = 250.0
 
 live saved_family = storage.slot("family", Family(), on.outside_change: follow_family())
 live saved_shelter = storage.slot("shelter", Shelter())
+live saved_logbook = storage.slot("logbook", Logbook())
 pub live family = @saved_family.value
 pub live shelter = @saved_shelter.value
+pub live logbook = @saved_logbook.value
 
 // The sire is the father in this tab's tank.
 var sire = @family.father
@@ -64,9 +67,13 @@ pub fn feed() { @tank.feed(@shelter) }
 
 pub fn court() { @tank.court() }
 
+// The entry is written first, since saving the family may bring news that another father has taken
+// over this tank.
 fn record_brood() {
-  (father, hatched, seed) = (@sire, @tank.nest.census().hatched, Seeds.fresh())
-  @saved_family.change(it => it.record_brood(father, hatched, seed))
+  entry = Entry.of(@tank, @sire, @family.generation()) else panic("the brood is over")
+  seed = Seeds.fresh()
+  @saved_logbook.change(it => it.add(entry))
+  @saved_family.change(it => it.record_brood(entry.father, entry.hatched, seed))
 }
 
 pub fn hand_over(son: Fish) {

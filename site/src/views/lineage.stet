@@ -17,7 +17,7 @@ table weakness(size: BubbleSize) -> Str {
   :huge   => "They shrug off the current, but one drip can wreck the raft."
 }
 
-fn habits(traits: Traits) -> Text { "{traits.shape.label} {traits.site.label.lower_ascii()}" }
+pub fn habits(traits: Traits) -> Text { "{traits.shape.label} {traits.site.label.lower_ascii()}" }
 
 pub view Description(traits: Traits) {
   <p class="description">

@@ -1,0 +1,128 @@
+import json
+import test_tabs { BrowserTab, css, open_blank_tab, wait }
+import ../family { Family, Fish }
+import ../helpers { family_after, shelter_of }
+import ../logbook { entry_of, logbook_of }
+import ../page_helpers { bring_in_the_female, egg_counts, father_shown, open_tank }
+import ../seeds { Seeds }
+import ../space { second }
+import ../tank { Tank }
+import ../traits { Traits }
+
+data SeedOne {}
+
+SeedOne is Seeds {
+  fn fresh(self) -> Int { 1 }
+}
+
+with test_tabs, Seeds = SeedOne {}
+
+fn open_with(entries: [Entry]) -> BrowserTab {
+  tab = open_tank()
+  tab.store(:local, "logbook", json.encode(logbook_of(entries)))
+  tab
+}
+
+// Reads an entry's words, without its table of costs. The newest entry is at position 1.
+fn words(tab: BrowserTab, position: Int) -> List<Text> {
+  tab.texts(css(".entry:nth-child({position}) :is(h3, b, p)"))
+}
+
+fn costs(tab: BrowserTab, position: Int) -> Text {
+  tab.texts(css(".entry:nth-child({position}) :is(dt, dd)")).join(" ")
+}
+
+test "an empty logbook says what it's for" {
+  tab = open_tank()
+  expect tab.count(css(".entry")) == 0 and tab.has_text(css(".logbook"), "how its eggs were lost")
+  tab.store(:local, "logbook", json.encode(logbook_of([entry_of([])])))
+  expect tab.count(css(".entry")) == 1 and tab.count(css(".purpose")) == 0
+}
+
+test "each entry shows its own father, losses, lesson and shelter, and the newest is first" {
+  pico = Fish { name: "Pico", traits: Traits { size: :fine, site: :corner, shape: :twins } }
+  falls = Reason.all.flat_map(reason => List.filled(Int(reason) + 1, (reason, 600)))
+  shelter = shelter_of(:strong, [(:almond, 700), (:frogbit, 250)])
+  tab = open_with([
+    entry_of([]),
+    entry_of(
+      falls,
+      father: pico,
+      generation: 7,
+      while_hungry: 8,
+      shelter: shelter,
+      has_shelter_changed: true,
+    ),
+  ])
+
+  expect words(tab, 1) == [
+    "Pico generation 7, entry 2",
+    "15 of 30 hatched",
+    "Fine bubbles. Twin rafts in the far corner.",
+    "Old age cost 5 eggs. He was hungry, so feed him sooner.",
+    "Frogbit at 250 mm, Almond leaf at 700 mm. Filter: Strong. Changed during the brood",
+  ]
+  expect costs(tab, 1)
+    == "Missed catches 1 Drips 2 The current 3 Stale water 4 Old age 5 Lost while hungry 8"
+  expect words(tab, 2) == [
+    "Ember generation 1, entry 1",
+    "30 of 30 hatched",
+    "Large bubbles. One tight mound in the middle.",
+    "No leaves. Filter: Gentle.",
+  ]
+}
+
+// Lets the page's tank run for exactly this many ticks, in as few frames as it can.
+fn run_ticks(tab: BrowserTab, ticks: Int) {
+  for (rate, frames) in [(4, ticks / 15), (second, ticks % 15)] {
+    tab.set_frame_rate(rate)
+    wait(1s * frames / rate)
+  }
+}
+
+// A second tank, from the same seed, says at which tick to press each button.
+fn keep_ember_under_a_lily(tab: BrowserTab) {
+  roof = shelter_of(:gentle, [(:lily, 490)])
+  var tank = Tank(Family().father.traits, 1), shown = 0
+  tab.click("Add Lily pad")
+  while tank.stage() != :finished {
+    needs_food = tank.father.is_hungry() and tank.water.flakes.is_empty()
+    if tank.can_court() or needs_food {
+      run_ticks(tab, tank.time - shown)
+      shown = tank.time
+      if tank.can_court() { tab.click("Bring in the female") }
+      if needs_food { tab.click("Feed him a pinch") }
+    }
+
+    tank.court()
+    if needs_food { tank.feed(roof) }
+    tank.tick(roof)
+  }
+
+  run_ticks(tab, tank.time - shown - 1)
+  expect tab.count(css(".entry")) == 0
+  run_ticks(tab, 1)
+}
+
+test "a brood gets its entry as it ends, and has just that one after a reload" {
+  set_time_limit(600s)
+  tab = open_blank_tab()
+  tab.visit("/")
+  keep_ember_under_a_lily(tab)
+  lesson = "The current cost 9 eggs. Frogbit to the left of the raft calms it."
+  expect tab.texts(css(".prompt p")) == ["13 of 30 eggs hatched. {lesson}"]
+  for _ in 0..2 {
+    run_ticks(tab, 2 * second)
+    expect tab.count(css(".entry")) == 1
+    expect words(tab, 1) == [
+      "Ember generation 1, entry 1",
+      "13 of 30 hatched",
+      "Large bubbles. One tight mound in the middle.",
+      lesson,
+      "Lily pad at 490 mm. Filter: Gentle.",
+    ]
+    expect costs(tab, 1)
+      == "Missed catches 5 Drips 0 The current 9 Stale water 0 Old age 3 Lost while hungry 0"
+    tab.reload()
+  }
+}
