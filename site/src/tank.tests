@@ -1,6 +1,7 @@
 import ./advice { report }
-import ./family { Brood }
+import ./family { Brood, Family }
 import ./helpers { shelter_of }
+import ./logbook { Entry }
 import ./losses { Fall, Reason }
 import ./shelter { Flow, Plant }
 import ./space { tank_depth }
@@ -133,6 +134,15 @@ test "an egg that falls twice is put down to its second fall, unless it hatches 
     expect line == "29 of 30 eggs hatched. Old age cost 1 egg. An almond leaf makes bubbles last."
     expect tank.losses().falls == [Fall { reason: :age, x: 650 * mm }]
   }
+}
+
+test "a brood in which none hatched still gets an entry" {
+  var tank = courted(huge_twins, 1)
+  for _ in 0..clutch { tank.nest.lay(Point { x: 490 * mm }) }
+  tank.tick(Shelter())
+  for _ in 0..20 * second { tank.nest.age_eggs(0) }
+  entry = Entry.of(tank, Family().father, 1) else panic("the brood is over")
+  expect entry.hatched == 0 and entry.losses.cost(:missed) == 30
 }
 
 test "he counts as hungry by his belly at the moment that an egg is lost, and only then" {

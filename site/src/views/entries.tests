@@ -1,5 +1,5 @@
 import json
-import test_tabs { BrowserTab, css, open_blank_tab, wait }
+import test_tabs { BrowserTab, becomes_true, css, open_blank_tab, wait }
 import ../family { Family, Fish }
 import ../helpers { family_after, shelter_of }
 import ../logbook { entry_of, logbook_of }
@@ -125,4 +125,63 @@ test "a brood gets its entry as it ends, and has just that one after a reload" {
       == "Missed catches 5 Drips 0 The current 9 Stale water 0 Old age 3 Lost while hungry 0"
     tab.reload()
   }
+}
+
+fn hatch_counts(tab: BrowserTab) -> List<Text> { tab.texts(css(".entry .hatched")) }
+
+fn wait_for_last_egg(tab: BrowserTab) {
+  while egg_counts(tab)[4] + tab.count(css(".beads .lost")) < 30 { wait(3s) }
+}
+
+test "a smaller brood than another tab's gets its entry, and keeps it when the sons are given up" {
+  set_time_limit(600s)
+  tab = open_tank()
+  tab.click("Add Lily pad")
+  bring_in_the_female(tab)
+  tab.store(:local, "family", json.encode(family_after([25])))
+  tab.store(:local, "logbook", json.encode(logbook_of([entry_of(List.filled(5, (:age, 490)))])))
+  wait_for_last_egg(tab)
+  listed = ["{egg_counts(tab)[4]} of 30 hatched", "25 of 30 hatched"]
+  other = open_tank()
+  expect egg_counts(tab)[4] < 25 and hatch_counts(tab) == listed and hatch_counts(other) == listed
+
+  other.click("Meet his sons")
+  expect other.count(css(".sons article")) == 3
+  other.click("Let Ember try again")
+  other.click("Give up")
+  expect hatch_counts(tab) == listed and hatch_counts(other) == listed
+
+  other.close()
+  bring_in_the_female(tab)
+  wait(22s)
+  expect egg_counts(tab).sum() == 30
+  tab.reload()
+  wait(1s)
+  expect hatch_counts(tab) == listed
+}
+
+test "two broods that end alike in the same frame get an entry each" {
+  set_time_limit(900s)
+  tabs = [open_tank(), open_tank()]
+  tabs[0].click("Add Lily pad")
+  expect becomes_true(1m, () => tabs[0].is_enabled("Bring in the female"))
+  for tab in tabs { tab.click("Bring in the female") }
+  wait_for_last_egg(tabs[0])
+  hatched = "{egg_counts(tabs[0])[4]} of 30 hatched"
+  for tab in tabs { expect hatch_counts(tab) == [hatched, hatched] }
+
+  expect costs(tabs[0], 1) == costs(tabs[0], 2)
+}
+
+test "a tab that's behind keeps the entries that it missed, and credits the father in its own tank" {
+  set_time_limit(600s)
+  tab = open_tank()
+  tab.store(:local, "family", json.encode(family_after([25, none])))
+  tab.click("Add Lily pad")
+  bring_in_the_female(tab)
+  tab.store(:local, "family", json.encode(family_after([25, 25, none])), is_heard: false)
+  tab.store(:local, "logbook", json.encode(logbook_of([entry_of([])])), is_heard: false)
+  while father_shown(tab)[0] == "Tamarind" { wait(3s) }
+  expect tab.texts(css(".entry h3"))
+    == ["Tamarind generation 2, entry 2", "Ember generation 1, entry 1"]
 }
