@@ -13,7 +13,7 @@ import ./views/prompt { Prompt }
 
 with Seeds = RandomSeeds {}
 
-// The page gives up no sons unless the keeper has agreed.
+// The page gives up no sons, and doesn't empty the logbook, unless the keeper has agreed.
 claim before keeper.try_again(brood) { brood.sons.is_empty() or dialog.confirm returned true }
 claim before keeper.start_new_line() { dialog.confirm returned true }
 claim never uses Family.try_again except [keeper.try_again]

@@ -28,7 +28,8 @@ pub fn family_after(hatches: [Int?]) -> Family {
 }
 
 // Plays Ember's brood on Gentle, with one lily pad at 490 mm. She's brought in at the first chance
-// from `court_from` seconds on. A keeper who feeds does so whenever he's hungry and there's no food.
+// from `court_from` seconds on. A keeper who feeds does so whenever he's hungry and there's no
+// food.
 pub fn raised_under_a_lily(seed: Int, feeds: Bool = true, court_from: Int = 0) -> Tank {
   roof = shelter_of(:gentle, [(:lily, 490)])
   var tank = Tank(Family().father.traits, seed)

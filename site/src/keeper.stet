@@ -88,6 +88,7 @@ pub fn try_again(given_up: Brood) {
 
 pub fn start_new_line() {
   @saved_family.set(Family())
+  @saved_logbook.set(Logbook())
   start_nest()
 }
 

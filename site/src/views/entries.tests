@@ -185,3 +185,84 @@ test "a tab that's behind keeps the entries that it missed, and credits the fath
   expect tab.texts(css(".entry h3"))
     == ["Tamarind generation 2, entry 2", "Ember generation 1, entry 1"]
 }
+
+// The page saved these before it had a logbook.
+const old_family = """
+  \{"forebears":[
+  \{"fish":\{"name":"Ember","traits":\{"size":"large","site":"middle","shape":"mound"}},"hatched":25},
+  \{"fish":\{"name":"Tamarind","traits":\{"size":"huge","site":"middle","shape":"twins"}},"hatched":25}
+  ],"father":\{"name":"Basil","traits":\{"size":"huge","site":"middle","shape":"sheet"}},
+  "brood":\{"hatched":25,"sons":[
+  \{"name":"Cinder","traits":\{"size":"large","site":"corner","shape":"sheet"}},
+  \{"name":"Otto","traits":\{"size":"huge","site":"filter","shape":"sheet"}},
+  \{"name":"Clove","traits":\{"size":"huge","site":"middle","shape":"twins"}}]}}
+  """
+
+const old_shelter =
+  `{"leaves":[{"plant":"lily","x":42000},{"plant":"lily","x":56000}],"flow":"steady"}`
+
+fn open_old_save() -> BrowserTab {
+  tab = open_tank()
+  tab.store(:local, "family", old_family)
+  tab.store(:local, "shelter", old_shelter)
+  tab.reload()
+  tab
+}
+
+fn leaf_places(tab: BrowserTab) -> List<Text> {
+  List.filled_by(tab.count(css(".leaf")), i => {
+    handle = css(".leaf:nth-of-type({i + 1}) [role=slider]")
+    "{tab.name_of(handle)} {tab.attribute(handle, "aria-valuenow") else panic("it has a place")}"
+  })
+}
+
+test "a save from before the logbook opens whole, with an empty one" {
+  tab = open_old_save()
+  expect father_shown(tab) == ["Basil", "generation 3"]
+    and tab.count(css(".forebears tbody tr")) == 2
+  expect leaf_places(tab) == ["Lily pad 420", "Lily pad 560"]
+  expect tab.count(css(".entry")) == 0 and tab.is_visible(css(".purpose"))
+  tab.click("Meet his sons")
+  expect tab.texts(css(".sons h3")) == ["Cinder", "Otto", "Clove"]
+}
+
+fn fill_logbook(tab: BrowserTab) {
+  tab.store(:local, "logbook", json.encode(logbook_of(List.filled(50, entry_of([])))))
+}
+
+test "the fifty-first brood pushes out the first" {
+  set_time_limit(600s)
+  tab = open_old_save()
+  fill_logbook(tab)
+  for control in ["Meet his sons", "Raise Clove"] { tab.click(control) }
+  bring_in_the_female(tab)
+  wait_for_last_egg(tab)
+  titles = tab.texts(css(".entry h3"))
+  expect titles.size == 50 and titles[0] == "Clove generation 4, entry 51"
+  expect titles[49] == "Ember generation 1, entry 2"
+}
+
+test "a new line empties the logbook in every tab, but only if the keeper agrees" {
+  set_time_limit(120s)
+  tab = open_old_save()
+  fill_logbook(tab)
+  other = open_tank()
+  tab.click("Start a new line")
+  expect tab.is_visible(
+    "This forgets every father so far, any sons on offer, the logbook, and any eggs in the tank."
+  )
+
+  if each(true, false) { tab.click("Cancel") } else { tab.press("escape") }
+  expect tab.count(css(".entry")) == 50 and other.count(css(".entry")) == 50
+  for control in ["Start a new line", "Start again"] { tab.click(control) }
+  expect tab.count(css(".entry")) == 0 and other.count(css(".entry")) == 0
+  other.reload()
+  expect other.is_visible(css(".purpose"))
+}
+
+test "a damaged logbook opens empty, and costs the family nothing" {
+  tab = open_old_save()
+  tab.store(:local, "logbook", `{"entries": [7]}`)
+  tab.reload()
+  expect father_shown(tab) == ["Basil", "generation 3"] and tab.is_visible(css(".purpose"))
+}

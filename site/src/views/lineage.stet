@@ -84,7 +84,8 @@ Row is fields.Fields
 action start_new_line() {
   skip if running
 
-  detail = "This forgets every father so far, and any eggs in the tank."
+  detail =
+    "This forgets every father so far, any sons on offer, the logbook, and any eggs in the tank."
   if await dialog.confirm(
     "Start a new line?",
     detail: detail,
