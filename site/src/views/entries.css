@@ -22,9 +22,9 @@ h3 { margin: 0; font-size: 1.2rem; font-weight: 500 }
 h3 small { color: var(--muted-foreground); font: 0.75rem var(--font-sans); letter-spacing: 0; white-space: nowrap }
 .hatched { flex: none; color: var(--amber); font-weight: 600 }
 
-dl { display: grid; grid-auto-flow: column; grid-template: repeat(3, auto) / 1fr 1fr; gap: 0.15rem 1rem; margin: 0; font-size: 0.8rem }
+dl { display: grid; grid-auto-flow: column; grid-template: repeat(3, auto) / auto auto; gap: 0.15rem 1.75rem; margin: 0; font-size: 0.8rem }
 dl div { display: flex; gap: 0.4rem; justify-content: space-between }
-dt { color: inherit; font-weight: 400 }
+dt { display: flex; gap: 0.4rem; align-items: center; color: inherit; font-weight: 400 }
 dd { margin: 0; font-variant-numeric: tabular-nums }
 .unblamed { color: var(--muted-foreground) }
 

@@ -6,6 +6,7 @@ import ../shelter { Shelter }
 import ../space { mm }
 import ../tank { clutch }
 import ./lineage { habits }
+import ./sketch { Key, Sketch }
 
 pub view Entries() {
   <section class="logbook" aria-labelledby="logbook" tabindex="-1">
@@ -36,6 +37,7 @@ view EntryCard(entry: Entry, number: Int) {
       <b class="hatched">"{entry.hatched} of {clutch} hatched"</b>
     </header>
     <p class="traits">"{traits.size.label} bubbles. {habits(traits)}."</p>
+    <Sketch entry={entry}/>
     <Costs losses={entry.losses}/>
     if entry.losses.lesson() is some(lesson) { <p class="lesson">{lesson}</p> }
     <footer>
@@ -51,15 +53,16 @@ view Costs(losses: Losses) {
   <dl>
     for reason in Reason.all {
       <div class.unblamed={losses.cost(reason) == 0}>
-        <dt>{reason.label}</dt>
+        <dt><Key reason={reason}/>{reason.label}</dt>
         <dd>"{losses.cost(reason)}"</dd>
       </div>
     }
-    <div class.unblamed={losses.while_hungry == 0}>
-      <dt>"Lost while hungry"</dt>
-      <dd>"{losses.while_hungry}"</dd>
-    </div>
   </dl>
+  if not losses.falls.is_empty() {
+    <p class.unblamed={losses.while_hungry == 0}>
+      "He was hungry at {losses.while_hungry} of {losses.falls.size.with_noun("loss", "losses")}."
+    </p>
+  }
 }
 
 // The leaves are listed from left to right, each at the place that its handle gives.

@@ -59,11 +59,12 @@ test "each entry shows its own father, losses, lesson and shelter, and the newes
     "Pico generation 7, entry 2",
     "15 of 30 hatched",
     "Fine bubbles. Twin rafts in the far corner.",
+    "He was hungry at 8 of 15 losses.",
     "Old age cost 5 eggs. He was hungry, so feed him sooner.",
     "Frogbit at 250 mm, Almond leaf at 700 mm. Filter: Strong. Changed during the brood",
   ]
   expect costs(tab, 1)
-    == "Missed catches 1 Drips 2 The current 3 Stale water 4 Old age 5 Lost while hungry 8"
+    == "Missed catches 1 Drips 2 The current 3 Stale water 4 Old age 5"
   expect words(tab, 2) == [
     "Ember generation 1, entry 1",
     "30 of 30 hatched",
@@ -113,16 +114,17 @@ test "a brood gets its entry as it ends, and has just that one after a reload" {
   expect tab.texts(css(".prompt p")) == ["13 of 30 eggs hatched. {lesson}"]
   for _ in 0..2 {
     run_ticks(tab, 2 * second)
-    expect tab.count(css(".entry")) == 1
+    expect tab.count(css(".entry")) == 1 and tab.count(css(".entry .mark")) == 17
     expect words(tab, 1) == [
       "Ember generation 1, entry 1",
       "13 of 30 hatched",
       "Large bubbles. One tight mound in the middle.",
+      "He was hungry at 0 of 17 losses.",
       lesson,
       "Lily pad at 490 mm. Filter: Gentle.",
     ]
     expect costs(tab, 1)
-      == "Missed catches 5 Drips 0 The current 9 Stale water 0 Old age 3 Lost while hungry 0"
+      == "Missed catches 5 Drips 0 The current 9 Stale water 0 Old age 3"
     tab.reload()
   }
 }
