@@ -1,4 +1,5 @@
 import widgets/dialog
+import widgets/toasts
 import ./family { Family }
 import ./keeper
 import ./seeds { RandomSeeds, Seeds }
@@ -36,6 +37,7 @@ view Page() {
     if not keeper.family.forebears.is_empty() { <Forebears/> }
     <Entries/>
     <dialog.ConfirmDialog/>
+    <toasts.ToastList/>
   </main>
 }
 

@@ -63,6 +63,8 @@ pub fn remove_leaf(index: Int) {
 
 pub fn set_flow(flow: Flow) { @saved_shelter.change(it => it.flow = flow) }
 
+pub fn use_shelter(entry: Entry) { @saved_shelter.set(entry.shelter) }
+
 pub fn feed() { @tank.feed(@shelter) }
 
 pub fn court() { @tank.court() }

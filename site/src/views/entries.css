@@ -31,4 +31,5 @@ dd { margin: 0; font-variant-numeric: tabular-nums }
 .lesson { font: italic 1rem/1.25 var(--font-heading) }
 
 footer { display: flex; gap: 0.75rem; align-items: end; justify-content: space-between; margin-top: auto }
+button { flex: none }
 em { display: block; color: var(--coral); font-style: normal }

@@ -1,4 +1,5 @@
 // The logbook, below the tank.
+import widgets/toasts
 import ../keeper
 import ../logbook { Entry, max_entries }
 import ../losses { Losses, Reason }
@@ -31,7 +32,7 @@ view EntryCard(entry: Entry, number: Int) {
 
   <li class="entry">
     <header>
-      <h3>
+      <h3 id="entry-{number}">
         "{entry.father.name} " <small>"generation {entry.generation}, entry {number}"</small>
       </h3>
       <b class="hatched">"{entry.hatched} of {clutch} hatched"</b>
@@ -45,8 +46,17 @@ view EntryCard(entry: Entry, number: Int) {
         {describe(entry.shelter)}
         if entry.has_shelter_changed { " " <em>"Changed during the brood"</em> }
       </p>
+      <button class="small" aria-describedby="entry-{number}" on.click={use_shelter(entry)}>
+        "Use this shelter"
+      </button>
     </footer>
   </li>
+}
+
+// The tank may be scrolled out of sight, so a toast says what has happened to it.
+fn use_shelter(entry: Entry) {
+  keeper.use_shelter(entry)
+  toasts.show("Now in the tank: {describe(entry.shelter)}")
 }
 
 view Costs(losses: Losses) {

@@ -63,8 +63,7 @@ test "each entry shows its own father, losses, lesson and shelter, and the newes
     "Old age cost 5 eggs. He was hungry, so feed him sooner.",
     "Frogbit at 250 mm, Almond leaf at 700 mm. Filter: Strong. Changed during the brood",
   ]
-  expect costs(tab, 1)
-    == "Missed catches 1 Drips 2 The current 3 Stale water 4 Old age 5"
+  expect costs(tab, 1) == "Missed catches 1 Drips 2 The current 3 Stale water 4 Old age 5"
   expect words(tab, 2) == [
     "Ember generation 1, entry 1",
     "30 of 30 hatched",
@@ -123,8 +122,7 @@ test "a brood gets its entry as it ends, and has just that one after a reload" {
       lesson,
       "Lily pad at 490 mm. Filter: Gentle.",
     ]
-    expect costs(tab, 1)
-      == "Missed catches 5 Drips 0 The current 9 Stale water 0 Old age 3"
+    expect costs(tab, 1) == "Missed catches 5 Drips 0 The current 9 Stale water 0 Old age 3"
     tab.reload()
   }
 }
@@ -267,4 +265,97 @@ test "a damaged logbook opens empty, and costs the family nothing" {
   tab.store(:local, "logbook", `{"entries": [7]}`)
   tab.reload()
   expect father_shown(tab) == ["Basil", "generation 3"] and tab.is_visible(css(".purpose"))
+}
+
+fn use_button(position: Int) -> Text { css(".entry:nth-child({position}) button") }
+
+fn flow_shown(tab: BrowserTab) -> List<Text> { tab.texts(css(".dial [aria-pressed=true]")) }
+
+// Reads all that's shown of the brood, the family and the logbook.
+fn all_but_the_shelter(tab: BrowserTab) -> List<Text> {
+  tab.texts(css(".father, .eggs, .logbook")) + [tab.name_of(css("#tank"))]
+}
+
+test "using an entry's shelter during a brood replaces the leaves and the filter, and nothing else" {
+  set_time_limit(300s)
+  tab = open_with([
+    entry_of([(:age, 490)], shelter: shelter_of(:gentle, [(:lily, 490)])),
+    entry_of([]),
+  ])
+  for _ in 0..3 { tab.click("Add Frogbit") }
+  bring_in_the_female(tab)
+  tab.click("Strong")
+  wait(9s)
+  other = open_tank()
+  (before, saved) = (all_but_the_shelter(tab), tab.stored(:local, "logbook"))
+  tab.click(use_button(2))
+  for either in [tab, other] {
+    expect leaf_places(either) == ["Lily pad 490"] and flow_shown(either) == ["Gentle"]
+  }
+
+  expect all_but_the_shelter(tab) == before and egg_counts(tab).sum() == 12
+  expect tab.is_visible("Now in the tank: Lily pad at 490 mm. Filter: Gentle.")
+
+  // The leaf in the tank is its own, so moving it leaves the entry's where it was.
+  tab.press_in(css(".leaf [role=slider]"), "left")
+  expect all_but_the_shelter(tab) == before and tab.stored(:local, "logbook") == saved
+  other.reload()
+  expect leaf_places(other) == ["Lily pad 480"]
+}
+
+test "a bare shelter clears the tank, even of leaves that this tab hasn't heard about" {
+  tab = open_with([entry_of([])])
+  tab.store(:local, "shelter", old_shelter, is_heard: each(true, false))
+  tab.click("Use this shelter")
+  tab.reload()
+  expect leaf_places(tab) == [] and flow_shown(tab) == ["Gentle"]
+}
+
+test "a hold on a leaf doesn't move another that an entry's shelter puts in its place" {
+  tab = open_with([entry_of([], shelter: shelter_of(:gentle, [(:lily, 300)]))])
+  tab.click("Add Frogbit")
+  tab.finger_down(css(".leaf [role=slider]"), 10.0, 30.0)
+  tab.fire_event("Use this shelter", "click")
+  tab.finger_move(css(".glass"), 600.0, 100.0)
+  tab.finger_up()
+  expect leaf_places(tab) == ["Lily pad 300"]
+}
+
+// Each entry is as wordy as can be, and has its first leaf 10 mm further on than the one before.
+fn crowded_entries(count: Size) -> List<Entry> {
+  father = Fish { name: "Tamarind", traits: Traits { size: :medium, site: :corner, shape: :mound } }
+  List.filled_by(count, i => {
+    falls = List.filled_by(30, egg => (Reason.all[max(egg - 25, 0)], 894 - egg * 30))
+    shelter = shelter_of(:steady, [(:almond, 200 + i * 10), (:almond, 800), (:almond, 820)])
+    entry_of(
+      falls,
+      father: father,
+      generation: 100 + i,
+      shelter: shelter,
+      has_shelter_changed: true,
+    )
+  })
+}
+
+test "a full logbook works by keyboard, and the focus stays with its entry when a newer one comes" {
+  set_time_limit(300s)
+  tab = open_with(crowded_entries(50))
+  tab.focus("Feed him a pinch")
+  for _ in 0..3 { tab.press("tab") }
+  tab.press("enter")
+  expect tab.is_focused(use_button(3)) and leaf_places(tab)[0] == "Almond leaf 670"
+  tab.store(:local, "logbook", json.encode(logbook_of(crowded_entries(51))))
+  for _ in 0..46 { tab.press("tab") }
+  tab.press("space")
+  expect tab.is_focused(use_button(50)) and leaf_places(tab)[0] == "Almond leaf 210"
+}
+
+test "a full logbook fits any window" {
+  set_time_limit(300s)
+  tab = open_with(crowded_entries(50))
+  for width in [320, 390, 700, 961, 1920] {
+    tab.resize(width, 800)
+    expect not tab.overflows_horizontally(css("html"))
+    expect not tab.overflows_horizontally(css(".entry:first-child"))
+  }
 }

@@ -25,8 +25,9 @@ pub view Glass() {
       aria-label="A gourami under a raft of {keeper.tank.nest.bubbles.size.with_noun("bubble", "bubbles")}"
       on.mount={await animate(element)}
     ></canvas>
-    // Taking out a leaf renumbers the rest, so no handle keeps its grip or its focus through that.
-    for index, leaf in keeper.shelter.leaves key (index, keeper.shelter.leaves.size) {
+    // Taking out a leaf renumbers the rest, and an entry's shelter replaces them all. No handle
+    // keeps its grip or its focus through the first, or passes them to another kind of leaf.
+    for index, leaf in keeper.shelter.leaves key (index, keeper.shelter.leaves.size, leaf.plant) {
       <LeafHandle index={index} leaf={leaf}/>
     }
   </div>
