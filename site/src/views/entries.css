@@ -15,6 +15,10 @@ ol { display: grid; grid-template-columns: repeat(auto-fill, minmax(min(20rem, 1
   border-radius: 12px;
   background: var(--card);
   font-size: 0.82rem;
+
+  /* Painting fifty entries that are out of sight would slow each of the tank's frames. */
+  content-visibility: auto;
+  contain-intrinsic-block-size: auto 24rem;
 }
 
 header { display: flex; gap: 0.75rem; align-items: baseline; justify-content: space-between; margin-bottom: -0.4rem }

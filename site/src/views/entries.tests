@@ -353,6 +353,9 @@ test "a full logbook works by keyboard, and the focus stays with its entry when 
 test "a full logbook fits any window" {
   set_time_limit(300s)
   tab = open_with(crowded_entries(50))
+
+  // An entry is only laid out if it's in sight or has the focus.
+  tab.focus(use_button(1))
   for width in [320, 390, 700, 961, 1920] {
     tab.resize(width, 800)
     expect not tab.overflows_horizontally(css("html"))
