@@ -66,7 +66,7 @@ pub view Sons(brood: Brood, on.close) {
 
 view Son(son: Fish) {
   <article>
-    <canvas width="540" height="300" aria-hidden="true" on.mount={draw_son(element, son)}></canvas>
+    <canvas width="540" height="450" aria-hidden="true" on.mount={draw_son(element, son)}></canvas>
     <h3>{son.name}</h3>
     <Description traits={son.traits}/>
     <button class="primary" on.click={keeper.hand_over(son)}>"Raise {son.name}"</button>

@@ -2,6 +2,7 @@ import json
 import test_tabs { BrowserTab, TestColor, css, wait }
 import ../helpers { family_after }
 import ../page_helpers { bring_in_the_female, egg_counts, father_shown, open_tank }
+import ../traits { Site }
 
 with test_tabs
 
@@ -162,6 +163,28 @@ test "the sons' portraits follow a better brood that ends while the keeper is ch
   tab.reload()
   tab.click("Meet his sons")
   expect after == first_raft(tab) and after != before
+}
+
+// The lower part of a portrait is the whole tank, 900 mm across, with its surface at four fifths of
+// the portrait's height.
+fn shows_raft(tab: BrowserTab, son: Int, x: Int) -> Bool {
+  portrait = css(".sons article:nth-child({son + 1}) canvas")
+  box = tab.bounding_box(portrait)
+  tab.color_at(portrait, box.width * F64(x) / 900.0, box.height * 0.8 + 1.0).r > 70
+}
+
+test "a son's portrait shows where in the tank he builds" {
+  tab = open_tank()
+  sons = Site.all.map(site => {
+    Fish { name: site.name, traits: Traits { size: :huge, site, shape: :mound } }
+  })
+
+  (father, brood) = (json.encode(family_after([]).father), json.encode(Brood { hatched: 25, sons }))
+  tab.store(:local, "family", "\{\"father\":{father},\"brood\":{brood}}")
+  tab.click("Meet his sons")
+  for son, site in [290, 490, 700] {
+    expect [190, 290, 390, 490, 600, 700, 800].filter(x => shows_raft(tab, son, x)) == [site]
+  }
 }
 
 test "a father with no fry gets another try" {
