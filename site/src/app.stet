@@ -2,6 +2,7 @@ import widgets/dialog
 import widgets/toasts
 import ./family { Family }
 import ./keeper
+import ./logbook { Logbook }
 import ./seeds { RandomSeeds, Seeds }
 import ./views/controls { Controls }
 import ./views/egg_count { EggCount }
@@ -18,6 +19,9 @@ with Seeds = RandomSeeds {}
 claim before keeper.try_again(brood) { brood.sons.is_empty() or dialog.confirm returned true }
 claim before keeper.start_new_line() { dialog.confirm returned true }
 claim never uses Family.try_again except [keeper.try_again]
+
+// Only time passing in the tank can write an entry.
+claim never uses Logbook.add except [keeper.pass_time]
 
 view Page() {
   <main class="dark">

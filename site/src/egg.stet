@@ -33,7 +33,7 @@ pub fn Egg.loose_at(self) -> Point? {
 
 // Says how an egg may move in one tick without his help. Nothing here lifts it or lets it hover.
 pub spec fn moves_unaided(before: Egg, after: Egg) -> Bool {
-  match before.place {
+  after.last_fall == before.last_fall and match before.place {
     :in_nest(_) =>
       after.growth == before.growth + 1 and (after.place == before.place or after.is_hatched())
     :in_mouth => after == before

@@ -1,6 +1,7 @@
 // All that one tick of the tank may do to an egg. Only claims use this. Here and in moves_unaided,
 // the times are written out, so that a slip in one of the code's constants can't change them too.
 import ./egg { Egg, moves_unaided }
+import ./losses { Fall }
 import ./nest { Nest }
 import ./space { Point, mm, second, tank_depth }
 
@@ -24,10 +25,15 @@ pub spec fn is_brooded(before: Egg, after: Egg, id: Int, now: Nest) -> Bool {
     and if after.growth >= 60 * second {
       after.place is :hatched(_, _)
     } else if now.bubbles.has(id) {
-      after.place == :in_nest(id)
+      after.place == :in_nest(id) and after.last_fall == before.last_fall
     } else {
-      after.place is :sinking(_)
+      has_just_fallen(after)
     }
+}
+
+// An egg that has been in a bubble is never put down as a missed catch.
+pub spec fn has_just_fallen(egg: Egg) -> Bool {
+  egg.place is :sinking(at) and egg.last_fall.x == at.x and egg.last_fall.reason != :missed
 }
 
 spec fn is_taken(before: Egg, after: Egg, mouth: Point, at: Point) -> Bool {
@@ -36,5 +42,8 @@ spec fn is_taken(before: Egg, after: Egg, mouth: Point, at: Point) -> Bool {
 
 // A new egg has no bubble and no head start.
 pub spec fn is_newly_laid(egg: Egg) -> Bool {
-  egg.growth == 0 and egg.place is :sinking(at) and 0 < at.y < tank_depth
+  egg.growth == 0
+    and egg.place is :sinking(at)
+    and 0 < at.y < tank_depth
+    and egg.last_fall == Fall { reason: :missed, x: at.x }
 }

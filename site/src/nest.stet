@@ -162,6 +162,7 @@ pub fn Nest.tuck(edit self, id: Int, mouth: Point) -> Bool {
 pub spec fn is_tucked(before: Egg, after: Egg, mouth: Point, nest: Nest) -> Bool {
   before.place == :in_mouth
     and after.growth == before.growth
+    and after.last_fall == before.last_fall
     and after.place is :in_nest(id)
     and nest.bubbles.get(id) is some(bubble)
     and mouth.reaches(bubble.at)

@@ -1,5 +1,6 @@
 // How bubbles float, cling, age and pop.
-import ./losses { Reason }
+import ./egg_rules { has_just_fallen }
+import ./losses { Fall, Reason }
 import ./nest { Nest }
 import ./shelter { Shelter }
 import ./space { Point, mm, second, tank_width }
@@ -28,7 +29,7 @@ pub spec fn only_dropped(before: Nest, after: Nest) -> Bool {
   none_appeared = every id, _ in after.bubbles { before.bubbles.has(id) }
   none_appeared and after.eggs.size == before.eggs.size and every i, egg in before.eggs {
     if egg.place is :in_nest(id) and not after.bubbles.has(id) {
-      after.eggs[i].place is :sinking(_) and after.eggs[i].growth == egg.growth
+      has_just_fallen(after.eggs[i]) and after.eggs[i].growth == egg.growth
     } else {
       after.eggs[i] == egg
     }
@@ -140,6 +141,15 @@ pub fn age(edit nest: Nest, shelter: Shelter, staleness: Int) -> List<Pop> {
   claim only_dropped(old nest, nest)
   claim if all_in_bounds(old nest) { has_thinned(old nest, nest, 1) }
 
+  // An egg's fall is put down to whatever was wearing its own bubble most.
+  claim every i, egg in old nest.eggs {
+    if egg.place is :in_nest(id) and not nest.bubbles.has(id) {
+      x = (old nest).bubbles[id].at.x
+      nest.eggs[i].last_fall
+        == Fall { reason: wear_at(x, nest.size, shelter, staleness).1.reason, x }
+    }
+  }
+
   var pops = List<Pop>()
   bubbles = copy nest.bubbles
   for id, bubble in bubbles {
@@ -161,14 +171,26 @@ pub fn age(edit nest: Nest, shelter: Shelter, staleness: Int) -> List<Pop> {
   pops
 }
 
+spec fn blames_drips(before: Nest, after: Nest) -> Bool {
+  every i, egg in before.eggs {
+    if egg.place is :in_nest(id) and not after.bubbles.has(id) {
+      after.eggs[i].last_fall == Fall { reason: :drip, x: before.bubbles[id].at.x }
+    }
+  }
+}
+
 // Lands a drip from the lid at x, and returns the bubbles that it burst.
 pub fn splash(edit nest: Nest, shelter: Shelter, x: Int) -> List<Pop> {
   claim only_dropped(old nest, nest)
   claim has_thinned(old nest, nest, 0)
+  claim blames_drips(old nest, nest)
 
   var pops = List<Pop>()
   if shelter.is_roofed(x) { return pops }
   for id, bubble in copy nest.bubbles {
+    invariant only_dropped(old nest, nest) and blames_drips(old nest, nest)
+    invariant every other, left in nest.bubbles { (old nest).bubbles.get(other)?.at == left.at }
+
     is_hit = (bubble.at.x - x).abs() <= nest.size.radius + nest.size.splash
     if not is_hit or shelter.is_roofed(bubble.at.x) { continue }
     if nest.wear(id, bubble.film, :drip) is some(eggs) {

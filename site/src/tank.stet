@@ -45,6 +45,7 @@ pub type Tank {
   // He blows the size of bubble that he inherited, and picks a spot where his habits say.
   claim @nest.size == @traits.size
   claim @traits.shape.inner <= (@next_spot - @traits.site.x).abs() <= @traits.shape.outer
+  claim @nest.eggs.size <= clutch
 
 pub fn Tank.new(traits: Traits, seed: Int) -> Tank {
   claim result.traits == traits and result.nest.eggs.is_empty() and result.courted_at is none
@@ -136,6 +137,14 @@ pub fn Tank.tick(edit self, shelter: Shelter) {
   // Time alone never brings her in, or changes how he builds.
   claim @courted_at == old @courted_at and @traits == old @traits
 
+  // An egg counts as lost while he's hungry just if his belly is under 30% as its time runs out.
+  claim @lost_while_hungry
+    == old @lost_while_hungry
+      + if @father.belly_percent() < 30 { @nest.lost() - old @nest.lost() } else { 0 }
+
+  // No shelter is timed before she's brought in, or after the brood is over.
+  claim old @is_brooding() or identical(@stints, old @stints)
+
   // Every bubble ages, however it's sheltered.
   claim has_thinned(old @nest, @nest, 1)
 
@@ -163,16 +172,18 @@ pub fn Tank.tick(edit self, shelter: Shelter) {
     every egg in old @nest.eggs { egg.loose_at() is none }
   }
 
+  lost_before = @nest.lost()
   if @is_brooding() { @stints.tick(shelter) }
   @time += 1
   @ripples.retain(ripple => @time - ripple.time < second)
   @move_father(shelter)
   prove old @father.needs_air() or carries_out(old self, self)
-  @age_eggs(shelter)
+  @nest.age_eggs(shelter.flow.strength / 3)
   @weather_raft(shelter)
   prove old @father.needs_air() or carries_out(old self, self)
   @water.tick(shelter.flow)
   @spawn()
+  if @father.is_hungry() { @lost_while_hungry += @nest.lost() - lost_before }
 }
 
 spec fn is_best_of(errands: [Errand], chosen: Errand, from: Point) -> Bool {
@@ -222,6 +233,9 @@ fn Tank.move_father(edit self, shelter: Shelter) {
   claim old @father.needs_air() or carries_out(old self, self)
   claim old @father.needs_air() or is_best_of(old @errands(), @errand, old @father.at)
   claim every id, bubble in old @nest.bubbles { @nest.bubbles.get(id) == bubble }
+  claim if @errand.job == :watch and old @nest.carried() < mouthful {
+    every egg in old @nest.eggs { egg.loose_at() is none }
+  }
 
   @errand = @next_errand()
   if @errand.job == :breathe {
@@ -245,6 +259,7 @@ fn Tank.work(edit self) {
   proved require not @father.needs_air() and @father.at.reaches(@errand.at)
   proved require @errand.job == :watch or @waiting_at(@errand.job, @errand.subject) == @errand.at
   claim @father.air < old @father.air
+  claim @water.flakes == uneaten(old self, self)
 
   (subject, mouth) = (@errand.subject, @father.at)
   match @errand.job {
@@ -272,12 +287,6 @@ fn Tank.blow(edit self) {
     film = fresh_film * @father.vigor() * @rng.between(75, 125) / 10_000
     @nest.add_bubble(Bubble { at, film })
   }
-}
-
-fn Tank.age_eggs(edit self, shelter: Shelter) {
-  lost_before = @nest.lost()
-  @nest.age_eggs(shelter.flow.strength / 3)
-  if @father.is_hungry() { @lost_while_hungry += @nest.lost() - lost_before }
 }
 
 fn Tank.weather_raft(edit self, shelter: Shelter) {
