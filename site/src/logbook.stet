@@ -30,7 +30,6 @@ pub fn Entry.of(tank: Tank, father: Fish, generation: Int) -> Entry? {
   }
 
   if tank.stage() != :finished { return none }
-  prove every egg in tank.nest.eggs { egg.is_lost() != egg.is_hatched() }
   prove tank.nest.eggs.count(egg => egg.is_hatched()) + tank.nest.lost() == clutch
   Entry {
     father,

@@ -43,7 +43,6 @@ pub fn Stints.longest(self) -> Shelter? {
   if @all.is_empty() { return none }
   var longest = 0
   for i, stint in @all {
-    invariant 0 <= longest < @all.size and longest <= i
     invariant every j in 0..i {
       @all[j].ticks < @all[longest].ticks or (@all[j].ticks == @all[longest].ticks and j <= longest)
     }

@@ -296,6 +296,7 @@ fn Tank.weather_raft(edit self, shelter: Shelter) {
   raft.float(edit @nest, shelter)
   var pops = raft.age(edit @nest, shelter, @water.staleness())
   for x in drips.tick(edit @drips, edit @rng) {
+    // A splash only bursts bubbles, so those that are left have still aged.
     invariant only_dropped(old @nest, @nest) and has_thinned(old @nest, @nest, 1)
 
     pops.append(raft.splash(edit @nest, shelter, x))
