@@ -7,6 +7,7 @@ import ./egg { Egg }
 
 pub table Job | label: Str {
   breathe     | "Breathe"
+  come        | "Come to the glass"
   catch_egg   | "Catch an egg"
   rescue_egg  | "Search the sand"
   tuck_egg    | "Tuck eggs in"
@@ -14,6 +15,9 @@ pub table Job | label: Str {
   eat         | "Eat"
   watch       | "Keep watch"
 }
+
+// A call is this much more urgent than any other errand, which no distance can make up for.
+const call_lead = 1000
 
 // A job in one place. `subject` is the egg's or the flake's position in its list, or the bubble's
 // id.
@@ -45,17 +49,18 @@ pub fn choose(father: Father, errands: [Errand], post: Point) -> Errand {
   errands.max_by(errand => errand.appeal(father.at)) else Errand { job: :watch, at: post }
 }
 
-// Returns how strongly a job draws him, from 0 to 100. The need for air is all or nothing.
+// Returns how strongly a job draws him, from 0 to 100. The need for air is all or nothing, and
+// a call is off the top of the scale.
 pub fn pull_of(job: Job, father: Father, errands: [Errand]) -> Int {
   if job == :breathe {
     return if father.needs_air() { 100 } else { 0 }
   }
 
   appeals = errands.filter(errand => errand.job == job).map(errand => errand.appeal(father.at))
-  max(appeals.max() else 0, 0) / (10 * mm)
+  ((appeals.max() else 0) / (10 * mm)).clamp(0, 100)
 }
 
-// Says where a job is waiting to be done for one egg, bubble or flake, or none if it isn't.
+// Says where a job is waiting to be done for one egg, bubble, flake or call, or none if it isn't.
 pub spec fn waiting_at(
   job: Job,
   subject: Int,
@@ -63,8 +68,10 @@ pub spec fn waiting_at(
   nest: Nest,
   flakes: [Flake],
   spot: Int,
+  called_to: Point?,
 ) -> Point? {
   match job {
+    :come if subject == 0 => called_to
     :catch_egg if nest.carried() < mouthful => match (try nest.eggs.get(subject)).place {
       :sinking(at) => at
       else => none
@@ -82,19 +89,29 @@ pub spec fn waiting_at(
 }
 
 // Lists all that he could do now, apart from breathing. `spot` is where he means to build next.
-pub fn errands(father: Father, nest: Nest, flakes: [Flake], spot: Int) -> List<Errand> {
+pub fn errands(
+  father: Father,
+  nest: Nest,
+  flakes: [Flake],
+  spot: Int,
+  called_to: Point?,
+) -> List<Errand> {
   // Each errand leads to a job that's waiting, and no such job is left out.
   claim every errand in result {
-    waiting_at(errand.job, errand.subject, father, nest, flakes, spot) == errand.at
+    waiting_at(errand.job, errand.subject, father, nest, flakes, spot, called_to) == errand.at
   }
 
   claim every job: Job {
     every subject: Int {
-      waiting_at(job, subject, father, nest, flakes, spot) is none or lists(result, job, subject)
+      waiting_at(job, subject, father, nest, flakes, spot, called_to) is none
+        or lists(result, job, subject)
     }
   }
 
-  retrievals(nest) + tuckings(nest) + repairs(nest, spot) + meals(father, flakes)
+  chores = retrievals(nest) + tuckings(nest) + repairs(nest, spot) + meals(father, flakes)
+  at = called_to else return chores
+  most_urgent = chores.map(chore => chore.urgency).max() else 0
+  chores + [Errand { job: :come, at, urgency: most_urgent + call_lead }]
 }
 
 pub spec fn lists(found: [Errand], job: Job, subject: Int) -> Bool {

@@ -1,4 +1,5 @@
 import ./nest { Bubble }
+import ./space { tank_width }
 
 const start = Father().at
 
@@ -7,7 +8,7 @@ fn errand(job: Job, urgency: Int, centimeters: Int) -> Errand {
 }
 
 fn jobs_for(nest: Nest) -> List<(Job, Int)> {
-  errands(Father(), nest, [], 0).map(found => (found.job, found.urgency))
+  errands(Father(), nest, [], 0, none).map(found => (found.job, found.urgency))
 }
 
 test "an urgent job wins, unless it's too far away" {
@@ -56,6 +57,17 @@ test "with a full mouth he catches no more, and needs a bubble above all" {
   expect jobs_for(brood) == [(:tuck_egg, 70), (:mend, 58)]
 }
 
+test "a call from the far corner beats the most urgent job there is, right at his mouth" {
+  var fish = Father(), brood = Nest(:huge)
+  for _ in 0..5 * second { fish.swim_toward(Point { y: 50 * mm }) }
+  brood.lay(fish.at)
+  expect brood.pick_up(0, fish.at)
+  corner = Point { x: tank_width, y: tank_depth }
+  found = errands(fish, brood, [], fish.at.x, corner)
+  expect pull_of(:mend, fish, found) >= 99 and pull_of(:come, fish, found) == 100
+  expect choose(fish, found, start) is Errand { job: :come, at, .. } and at == corner
+}
+
 test "he ignores food when he's full" {
   flakes = [Flake { at: start, age: 0 }]
   var fish = Father()
@@ -66,5 +78,5 @@ test "he ignores food when he's full" {
 
 test "a job pulls as hard as its best errand" {
   found = [errand(:catch_egg, 70, 30), errand(:catch_egg, 65, 10), errand(:mend, 20, 25)]
-  expect Job.all.map(job => pull_of(job, Father(), found)) == [0, 55, 0, 0, 0, 0, 0]
+  expect Job.all.map(job => pull_of(job, Father(), found)) == [0, 0, 55, 0, 0, 0, 0, 0]
 }

@@ -6,7 +6,7 @@ import ./logbook { Entry, Logbook }
 import ./pose { Pose }
 import ./seeds { Seeds }
 import ./shelter { Flow, Plant, Shelter }
-import ./space { second }
+import ./space { Point, second }
 import ./tank { Tank }
 
 // A hidden tab gets no frames, so a longer gap than this counts as a pause.
@@ -66,6 +66,8 @@ pub fn set_flow(flow: Flow) { @saved_shelter.change(it => it.flow = flow) }
 pub fn use_shelter(entry: Entry) { @saved_shelter.set(entry.shelter) }
 
 pub fn feed() { @tank.feed(@shelter) }
+
+pub fn tap(at: Point) { @tank.tap(at) }
 
 pub fn court() { @tank.court() }
 

@@ -1,5 +1,6 @@
 // One father and one brood, from his first bubble to the last egg.
 import random { Rng }
+import ./call { Call }
 import ./drips { Drip }
 import ./egg_rules { is_brooded, is_newly_laid, may_become }
 import ./father { Father, climbing_speed }
@@ -29,6 +30,7 @@ pub type Tank {
   pub readonly nest: Nest,
   pub readonly father: Father = Father(),
   pub readonly errand: Errand = Errand { job: :watch, at: Point {} },
+  pub readonly call: Call? = none,
   pub readonly water: Water = Water(),
   pub readonly drips: List<Drip> = [],
   pub readonly ripples: List<Ripple> = [],
@@ -102,6 +104,10 @@ pub fn Tank.feed(edit self, shelter: Shelter) {
   @water.feed(shelter.open_water_near(tank_width / 2))
 }
 
+pub fn Tank.tap(edit self, at: Point) {
+  if Call.of(at) is some(made) { @call = made.unless_over(@father.at) }
+}
+
 // Lists all that he could do now, apart from breathing.
 pub fn Tank.errands(self) -> List<Errand> {
   claim every job: Job {
@@ -110,11 +116,11 @@ pub fn Tank.errands(self) -> List<Errand> {
     }
   }
 
-  jobs.errands(@father, @nest, @water.flakes, @next_spot)
+  jobs.errands(@father, @nest, @water.flakes, @next_spot, @call?.at)
 }
 
 spec fn Tank.waiting_at(self, job: Job, subject: Int) -> Point? {
-  jobs.waiting_at(job, subject, @father, @nest, @water.flakes, @next_spot)
+  jobs.waiting_at(job, subject, @father, @nest, @water.flakes, @next_spot, @call?.at)
 }
 
 pub fn Tank.next_errand(self) -> Errand { jobs.choose(@father, @errands(), @post()) }
@@ -177,6 +183,7 @@ pub fn Tank.tick(edit self, shelter: Shelter) {
   @time += 1
   @ripples.retain(ripple => @time - ripple.time < second)
   @move_father(shelter)
+  @age_call()
   prove old @father.needs_air() or carries_out(old self, self)
   @nest.age_eggs(shelter.flow.strength / 3)
   @weather_raft(shelter)
@@ -208,7 +215,7 @@ spec fn carries_out(before: Tank, after: Tank) -> Bool {
     }
     :mend => after.nest.next_id > before.nest.next_id
     :eat => after.father.belly_percent() > before.father.belly_percent()
-    :watch => swims
+    :come | :watch => swims
     :breathe => false
   }
 }
@@ -248,6 +255,13 @@ fn Tank.move_father(edit self, shelter: Shelter) {
   }
 }
 
+// A call's time runs on while he goes up for air.
+fn Tank.age_call(edit self) {
+  if @call is some(call) {
+    @call = Call { ..call, ticks_left: call.ticks_left - 1 }.unless_over(@father.at)
+  }
+}
+
 // He keeps watch by cruising back and forth under his raft.
 fn Tank.post(self) -> Point {
   lap = 12 * second
@@ -270,7 +284,7 @@ fn Tank.work(edit self) {
       @water.remove_flake(subject)
       @father.eat_flake()
     }
-    :breathe | :watch => @father.swim_toward(@errand.at)
+    :breathe | :come | :watch => @father.swim_toward(@errand.at)
   }
 }
 

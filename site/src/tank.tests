@@ -217,6 +217,28 @@ test "he brings an egg up to the raft, whether it's sinking or on the sand" {
   expect done == [retrieval, :tuck_egg] and tank.nest.census().in_nest == 1
 }
 
+test "called away, he keeps the two eggs in his mouth, and leaves a third to be lost" {
+  var tank = Tank(huge_twins, 1)
+  for _ in 0..3 * second { tank.father.swim_toward(Point { x: 420 * mm, y: 340 * mm }) }
+  for _ in 0..3 { tank.nest.lay(tank.father.at) }
+  tuck_at(edit tank.nest, 0, 420)
+  expect raft.splash(edit tank.nest, Shelter(), 420 * mm).size == 1
+  expect tank.nest.pick_up(1, tank.father.at) and tank.nest.pick_up(2, tank.father.at)
+  while tank.nest.eggs[0].place != :on_bottom(420 * mm, second / 2) { tank.nest.age_eggs(0) }
+
+  // There's room in the raft for the two, and left alone he'd save the third.
+  tank.nest.add_bubble(Bubble { at: Point { x: 490 * mm } })
+  var left_alone = copy tank
+  for _ in 0..second { left_alone.tick(Shelter()) }
+  expect left_alone.nest.carried() == 3
+
+  spot = tank.father.at.moved(300 * mm, 0)
+  tank.tap(spot)
+  while tank.call is not none { tank.tick(Shelter()) }
+  expect tank.father.at.reaches(spot) and tank.nest.carried() == 2
+  expect tank.losses().falls == [Fall { reason: :drip, x: 420 * mm }]
+}
+
 // These were recorded before the page warned of any loss. Falls are listed in the order of Cause.
 test "the same tank, kept in the same way, hatches the same eggs as before" {
   set_time_limit(120s)

@@ -19,7 +19,7 @@ test "only the bar for bubbles shows at first, and the one for air fills when he
   // With 21 of 26 bubbles to go the urgency is 52, and each centimeter to the spot takes off one.
   centimeters = twin.tank.father.at.distance_to(twin.tank.next_errand().at).ceil_div(10 * mm)
   expect twin.tank.nest.bubbles.size == 5
-  expect Job.all.map(job => bar_of(twin.tab, job)) == [0, 0, 0, 0, 52 - centimeters, 0, 0]
+  expect Job.all.map(job => bar_of(twin.tab, job)) == [0, 0, 0, 0, 0, 52 - centimeters, 0, 0]
   twin.run_until(tank => tank.father.needs_air())
   expect bar_of(twin.tab, :breathe) == 100
 }
@@ -27,7 +27,7 @@ test "only the bar for bubbles shows at first, and the one for air fills when he
 test "each job is marked just as he's about to do it, and then has the longest bar" {
   set_time_limit(180s)
   var twin = Twin(), seen = Set<Job>()
-  while seen.size < Job.all.size {
+  while seen.size < Job.all.count(job => job != :come) {
     twin.run_until(tank => not seen.has(tank.next_errand().job))
     var next = copy twin.tank
     next.tick(Shelter())
