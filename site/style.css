@@ -33,7 +33,8 @@ main {
   padding: 0.75rem 1.25rem 1rem;
 }
 
-main > header { grid-column: 1 / -1 }
+main > header { grid-column: 1 / -1; display: flex; flex-wrap: wrap; gap: 0 1.25rem; align-items: baseline }
+.hint { margin: 0; color: var(--muted-foreground); font-size: 0.85rem }
 
 main :is(h2, h3) { font-family: var(--font-heading) }
 h1 { font-size: 1.75rem; font-weight: 500; letter-spacing: 0 }

@@ -27,6 +27,7 @@ view Page() {
   <main class="dark">
     <header>
       <h1>"The Bubble Nest Father"</h1>
+      <p class="hint">"Tap the water to call him over."</p>
     </header>
     <div class="stage">
       <Glass/>

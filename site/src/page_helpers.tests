@@ -17,6 +17,16 @@ pub fn color_in_tank(tab: BrowserTab, x: Int, y: Int) -> TestColor {
   tab.color_at(css("#tank"), pixels(tab, x), pixels(tab, y + 100))
 }
 
+pub fn point_in_tank(tab: BrowserTab, x: Int, y: Int) {
+  tab.point_at(css(".glass"), pixels(tab, x), pixels(tab, y + 100))
+}
+
+pub fn click_in_tank(tab: BrowserTab, x: Int, y: Int) {
+  point_in_tank(tab, x, y)
+  tab.pointer_down()
+  tab.pointer_up()
+}
+
 pub fn bring_in_the_female(tab: BrowserTab) {
   expect becomes_true(1m, () => tab.is_enabled("Bring in the female"))
   tab.click("Bring in the female")

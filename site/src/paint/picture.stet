@@ -9,6 +9,7 @@ import ./currents
 import ./fish
 import ./leaves
 import ./pen { Pen, air_height, millimeters, place, seconds, width }
+import ./ring
 import ./scenery
 
 pub fn draw(pen: Pen, tank: Tank, shelter: Shelter, pose: Pose, generation: Int) {
@@ -36,5 +37,6 @@ pub fn draw(pen: Pen, tank: Tank, shelter: Shelter, pose: Pose, generation: Int)
   currents.draw_flakes(pen, tank.water)
   for ripple in tank.ripples { bubbles.draw_ripple(pen, ripple, tank.time) }
   for drip in tank.drips { bubbles.draw_drip(pen, drip) }
+  if tank.call is some(call) { ring.draw(pen, call) }
   scenery.draw_lid(pen)
 }

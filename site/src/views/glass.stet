@@ -3,6 +3,7 @@ import browser
 import ../keeper
 import ../paint/picture
 import ./leaf_handle { LeafHandle }
+import ./tap_area { TapArea }
 
 fn animate(canvas: HTMLCanvasElement) {
   pen = canvas.get_context("2d") else return
@@ -25,6 +26,7 @@ pub view Glass() {
       aria-label="A gourami under a raft of {keeper.tank.nest.bubbles.size.with_noun("bubble", "bubbles")}"
       on.mount={await animate(element)}
     ></canvas>
+    <TapArea/>
     // Taking out a leaf renumbers the rest, and an entry's shelter replaces them all. No handle
     // keeps its grip or its focus through the first, or passes them to another kind of leaf.
     for index, leaf in keeper.shelter.leaves key (index, keeper.shelter.leaves.size, leaf.plant) {

@@ -1,7 +1,8 @@
 import test_tabs { BrowserTab, css }
+import ../page_helpers { click_in_tank }
 import ../seeds { Seeds }
 import ../shelter { Shelter }
-import ../space { mm }
+import ../space { Point, mm }
 import ../twin { KnownSeed, Twin }
 
 with test_tabs, Seeds = KnownSeed {}
@@ -27,7 +28,7 @@ test "only the bar for bubbles shows at first, and the one for air fills when he
 test "each job is marked just as he's about to do it, and then has the longest bar" {
   set_time_limit(180s)
   var twin = Twin(), seen = Set<Job>()
-  while seen.size < Job.all.count(job => job != :come) {
+  while seen.size < Job.all.size {
     twin.run_until(tank => not seen.has(tank.next_errand().job))
     var next = copy twin.tank
     next.tick(Shelter())
@@ -42,6 +43,8 @@ test "each job is marked just as he's about to do it, and then has the longest b
     if job == :watch {
       twin.feed()
       twin.court()
+      click_in_tank(twin.tab, 850, 300)
+      twin.tank.tap(Point { x: 850 * mm, y: 300 * mm })
     }
   }
 }

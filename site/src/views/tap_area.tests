@@ -1,0 +1,192 @@
+import json
+import test_tabs { BrowserTab, TestColor, css, open_blank_tab, wait }
+import ../call { Call }
+import ../helpers { family_after }
+import ../page_helpers { click_in_tank, color_in_tank, open_tank, pixels, point_in_tank }
+import ../paint/ring
+import ../seeds { Seeds }
+import ../space { mm, tank_depth }
+import ../twin { KnownSeed }
+
+with test_tabs, Seeds = KnownSeed {}
+
+const come = "Come to the glass"
+
+fn job(tab: BrowserTab) -> Text { tab.texts(css(".mind [aria-current=true]")).join(", ") }
+
+fn is_pale(color: TestColor) -> Bool { [color.r, color.g, color.b].all(part => part > 140) }
+
+// The ring's line is 3 mm wide, so this finds only a ring that's centered within 1.5 mm.
+fn has_ring(tab: BrowserTab, x: Int, y: Int) -> Bool {
+  radius = ring.radius.to_int() else panic("a radius is finite")
+  [(radius, 0), (-radius, 0), (0, radius), (0, -radius)].all(
+    ((across, down)) => is_pale(color_in_tank(tab, x + across, y + down))
+  )
+}
+
+fn open_at_four_frames() -> BrowserTab {
+  tab = open_blank_tab()
+  tab.set_frame_rate(4)
+  tab.visit("/")
+  tab
+}
+
+test "a click calls him, and the ring goes when he gets there" {
+  tab = open_at_four_frames()
+  expect tab.is_visible("Tap the water to call him over.")
+  click_in_tank(tab, 700, 300)
+  expect job(tab) == come
+  wait(1250ms)
+  expect job(tab) == come and has_ring(tab, 700, 300)
+  wait(500ms)
+  expect job(tab) == "Blow bubbles" and not has_ring(tab, 700, 300)
+  expect tab.name_of(css("#tank")) == "A gourami under a raft of 0 bubbles"
+}
+
+test "a second click moves the ring" {
+  tab = open_at_four_frames()
+  click_in_tank(tab, 700, 300)
+  wait(500ms)
+  expect has_ring(tab, 700, 300)
+  click_in_tank(tab, 200, 300)
+  for _ in 0..6 {
+    wait(250ms)
+    expect has_ring(tab, 200, 300) and not has_ring(tab, 700, 300)
+  }
+
+  wait(750ms)
+  expect job(tab) == "Blow bubbles" and not has_ring(tab, 200, 300) and not has_ring(tab, 700, 300)
+}
+
+test "a click on the sand calls him to the bottom there" {
+  tab = open_at_four_frames()
+  click_in_tank(tab, 200, 415)
+  wait(1250ms)
+  expect job(tab) == come and has_ring(tab, 200, 380)
+  wait(500ms)
+  expect job(tab) == "Blow bubbles"
+}
+
+test "the sand begins for a tap where it's drawn" {
+  tab = open_at_four_frames()
+  wait(250ms)
+  for x in 25..900 by 50 {
+    edge = List
+        .filled_by(40, i => 340 + i)
+        .first_where(y => { Call.of(Point { x: x * mm, y: y * mm })?.at.y == tank_depth })
+      else panic("there's sand all the way across")
+
+    (above, below) = (color_in_tank(tab, x, edge - 3), color_in_tank(tab, x, edge + 2))
+    expect above.g > above.r + 10 and below.g <= below.r + 5
+  }
+}
+
+test "he isn't called by a click above the water, or by anything done to a leaf" {
+  tab = open_tank()
+  tab.click("Add Lily pad")
+  for (x, y) in [(200, -50), (200, -2), (490, -5), (490, 10)] {
+    click_in_tank(tab, x, y)
+    expect job(tab) == "Blow bubbles"
+  }
+
+  tab.pointer_down()
+  point_in_tank(tab, 700, 250)
+  tab.pointer_up()
+  expect job(tab) == "Blow bubbles"
+    and tab.attribute(css("[role=slider]"), "aria-valuenow") == "700"
+  tab.click("Take out Lily pad")
+  expect job(tab) == "Blow bubbles" and tab.count(css(".leaf")) == 0
+  click_in_tank(tab, 700, 2)
+  expect job(tab) == come
+}
+
+test "he isn't called by a drag, the wheel or the other button" {
+  tab = open_tank()
+  drags: List<List<(Int, Int)>> = [
+    [(700, 300), (760, 300)],
+    [(700, 300), (760, 300), (700, 300)],
+    [(700, -50), (700, 100)],
+    [(700, 100), (700, -50)],
+  ]
+
+  for path in drags {
+    for i, (x, y) in path {
+      point_in_tank(tab, x, y)
+      if i == 0 { tab.pointer_down() }
+    }
+
+    tab.pointer_up()
+    expect job(tab) == "Blow bubbles"
+  }
+
+  tab.right_click(css(".water"))
+  tab.scroll_by(css(".water"), 0.0, 40.0)
+  expect job(tab) == "Blow bubbles"
+  click_in_tank(tab, 700, 300)
+  expect job(tab) == come
+}
+
+fn open_on_a_phone() -> BrowserTab {
+  tab = open_blank_tab()
+  tab.add_touch_screen()
+  tab.resize(390, 700)
+  tab.set_frame_rate(4)
+  tab.visit("/")
+  tab
+}
+
+fn touch(tab: BrowserTab, x: Int, y: Int, finger: Int = 1) {
+  tab.finger_down(css(".glass"), pixels(tab, x), pixels(tab, y + 100), finger: finger)
+}
+
+test "on a phone, a tap on the same part of the picture calls him to the same spot" {
+  tab = open_on_a_phone()
+  touch(tab, 700, 300)
+  tab.finger_up()
+  wait(250ms)
+  expect job(tab) == come and has_ring(tab, 700, 300)
+}
+
+test "on a phone, a swipe scrolls the page, and neither it nor two fingers call him" {
+  tab = open_on_a_phone()
+  touch(tab, 200, 300)
+  touch(tab, 700, 300, finger: 2)
+  for finger in [1, 2] { tab.finger_up(finger: finger) }
+  expect job(tab) == "Blow bubbles"
+
+  top = tab.bounding_box(css("#tank")).y
+  touch(tab, 700, 350)
+  tab.finger_move(css(".glass"), pixels(tab, 700), pixels(tab, 200))
+  tab.finger_up()
+  expect job(tab) == "Blow bubbles" and tab.bounding_box(css("#tank")).y < top - 50.0
+  touch(tab, 700, 300)
+  tab.finger_up()
+  expect job(tab) == come
+}
+
+fn all_saved(tab: BrowserTab) -> List<(Text, Text?)> {
+  tab.stored_keys(:local).map(key => (key, tab.stored(:local, key)))
+}
+
+test "a call stays in its own tab, saves nothing, and goes at a reload" {
+  (tab, other) = (open_at_four_frames(), open_at_four_frames())
+  tab.click("Add Lily pad")
+  saved = all_saved(tab)
+  click_in_tank(tab, 700, 300)
+  wait(250ms)
+  expect job(tab) == come and has_ring(tab, 700, 300)
+  expect job(other) == "Blow bubbles" and not has_ring(other, 700, 300)
+  expect all_saved(tab) == saved and not saved.is_empty()
+  tab.reload()
+  wait(250ms)
+  expect job(tab) == "Blow bubbles" and not has_ring(tab, 700, 300)
+}
+
+test "a new nest starts with no call" {
+  tab = open_tank()
+  tab.store(:local, "family", json.encode(family_after([0])))
+  click_in_tank(tab, 700, 300)
+  expect job(tab) == come
+  tab.click("Let him try again")
+  expect job(tab) == "Blow bubbles"
+}
