@@ -1,7 +1,10 @@
 // Where the keeper taps to call him. It lies over the water and the sand, and under the leaves.
 import extra/gestures
 import ../keeper
-import ../space { Point, tank_width }
+import ../space { Point, mm, tank_depth, tank_width }
+
+const key_step = 30 * mm
+const middle = Point { x: tank_width / 2, y: tank_depth / 2 }
 
 // The area is as wide as the tank and starts at the surface, which gives the picture's scale.
 fn place_of(event: PointerEvent) -> Point? {
@@ -12,11 +15,52 @@ fn place_of(event: PointerEvent) -> Point? {
 pub view TapArea() {
   var pointers = gestures.Pointers.new()
 
+  // This is where the keyboard's pointer is.
+  var aim = middle
+  var has_used_keys = false
+
+  fn take_focus() {
+    @aim = middle
+    @has_used_keys = false
+  }
+
+  fn move_aim(across: Int, down: Int) {
+    to = @aim.moved(across, down)
+    if 0 < to.x < tank_width and 0 < to.y < tank_depth { @aim = to }
+  }
+
+  fn press(event: KeyEvent) {
+    // These are the browser's shortcuts, such as Alt and Left to go back.
+    if event.alt or event.ctrl or event.meta { return }
+    match event.key {
+      "ArrowLeft" => move_aim(-key_step, 0)
+      "ArrowRight" => move_aim(key_step, 0)
+      "ArrowUp" => move_aim(0, -key_step)
+      "ArrowDown" => move_aim(0, key_step)
+      "Enter" | " " => keeper.tap(@aim)
+      else => return
+    }
+
+    @has_used_keys = true
+    event.prevent_default()
+  }
+
   <div
     class="water"
+    class.keyed={@has_used_keys}
+    role="application"
+    tabindex="0"
+    aria-label="The water"
+    aria-describedby="water-keys"
+    on.focus={take_focus()}
+    on.keydown={press(event)}
     on.pointerdown={if event.button == 0 { @pointers.press(event) }}
     on.pointermove={_ = @pointers.move(event)}
     on.pointerup={if @pointers.lift(event) and place_of(event) is some(at) { keeper.tap(at) }}
     on.pointercancel={@pointers.cancel(event)}
-  ></div>
+  >
+    <span class="pointer" style.--x={@aim.x / mm} style.--y={@aim.y / mm}></span>
+    <span class="sr-only" aria-live="polite">"{@aim.x / mm} mm across, {@aim.y / mm} mm down"</span>
+    <small id="water-keys">"The arrow keys aim, and Enter or Space calls him."</small>
+  </div>
 }

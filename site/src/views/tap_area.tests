@@ -1,5 +1,5 @@
 import json
-import test_tabs { BrowserTab, TestColor, css, open_blank_tab, wait }
+import test_tabs { BrowserTab, TestColor, becomes_true, css, open_blank_tab, wait }
 import ../call { Call }
 import ../helpers { family_after }
 import ../page_helpers { click_in_tank, color_in_tank, open_tank, pixels, point_in_tank }
@@ -141,6 +141,13 @@ fn touch(tab: BrowserTab, x: Int, y: Int, finger: Int = 1) {
 
 test "on a phone, a tap on the same part of the picture calls him to the same spot" {
   tab = open_on_a_phone()
+  tab.tap("Add Lily pad")
+  for (x, y) in [(200, -5), (490, 10)] {
+    touch(tab, x, y)
+    tab.finger_up()
+    expect job(tab) == "Blow bubbles"
+  }
+
   touch(tab, 700, 300)
   tab.finger_up()
   wait(250ms)
@@ -189,4 +196,69 @@ test "a new nest starts with no call" {
   expect job(tab) == come
   tab.click("Let him try again")
   expect job(tab) == "Blow bubbles"
+}
+
+// Reads where the keyboard's pointer is drawn, in millimeters.
+fn pointer_place(tab: BrowserTab) -> (F64, F64) {
+  (tank, dot) = (tab.bounding_box(css("#tank")), tab.bounding_box(css(".pointer")))
+  (x, y) = (dot.x + dot.width / 2.0 - tank.x, dot.y + dot.height / 2.0 - tank.y)
+  ((x * 900.0 / tank.width).round(), (y * 900.0 / tank.width).round() - 100.0)
+}
+
+test "the keys aim a pointer and call him there, and don't scroll the page" {
+  tab = open_at_four_frames()
+  tab.resize(1280, 700)
+  top = tab.bounding_box(css("#tank")).y
+  expect not tab.is_visible(css(".pointer"))
+  tab.press("tab")
+  expect tab.is_focused("The water") and pointer_place(tab) == (450.0, 190.0)
+  for key in ["right", "right", "down"] { tab.press(key) }
+  expect pointer_place(tab) == (510.0, 220.0) and job(tab) == "Blow bubbles"
+  expect tab.texts(css(".water [aria-live]")) == ["510 mm across, 220 mm down"]
+  tab.press(each("enter", "space"))
+  wait(250ms)
+  expect job(tab) == come and has_ring(tab, 510, 220)
+  expect tab.bounding_box(css("#tank")).y == top
+
+  // The page does have room to scroll.
+  tab.press("end")
+  expect becomes_true(2s, () => tab.bounding_box(css("#tank")).y < top)
+}
+
+test "the pointer stays in the water, and is back in the middle at the next visit" {
+  set_time_limit(120s)
+  tab = open_tank()
+  tab.press("tab")
+  for (key, count, place) in [
+    ("left", 20, (30.0, 190.0)),
+    ("up", 8, (30.0, 10.0)),
+    ("right", 30, (870.0, 10.0)),
+    ("down", 14, (870.0, 370.0)),
+    ("ctrl+left", 1, (870.0, 370.0)),
+  ] {
+    for _ in 0..count { tab.press(key) }
+    expect pointer_place(tab) == place
+  }
+
+  tab.press("tab")
+  expect not tab.is_visible(css(".pointer"))
+  tab.press("shift+tab")
+  expect pointer_place(tab) == (450.0, 190.0)
+}
+
+test "a click shows no pointer until a key is pressed" {
+  tab = open_tank()
+  click_in_tank(tab, 700, 300)
+  expect not tab.is_visible(css(".pointer"))
+  tab.press("up")
+  expect pointer_place(tab) == (450.0, 160.0)
+}
+
+test "keys that are pressed on a leaf don't call him" {
+  tab = open_tank()
+  tab.click("Add Lily pad")
+  for key in ["left", "enter", "space"] { tab.press_in(css("[role=slider]"), key) }
+  tab.press_in("Take out Lily pad", "enter")
+  tab.press("enter")
+  expect tab.count(css(".leaf")) == 0 and job(tab) == "Blow bubbles"
 }
