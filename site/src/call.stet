@@ -11,6 +11,19 @@ pub data Call { at: Point, ticks_left: Int = calling_time }
 
 // Returns the call that a tap makes, or none if it's above the water.
 pub fn Call.of(tap: Point) -> Call? {
+  claim (result is none) == (tap.y < 0)
+
+  // He's never called to a place that he can't swim to, and always has his five seconds.
+  claim if result is some(call) {
+    0 <= call.at.x <= tank_width and 0 <= call.at.y <= tank_depth and call.ticks_left == 5 * second
+  }
+
+  // Clear of the sand's edge, the spot is the tap's own in the water, and the bottom on the sand.
+  claim if 0 <= tap.x <= tank_width and 0 <= tap.y < 360 * mm { result?.at == tap }
+  claim if 0 <= tap.x <= tank_width and tap.y >= 371 * mm {
+    result?.at == Point { x: tap.x, y: tank_depth }
+  }
+
   if tap.y < 0 { return none }
 
   // A finger may slip just past the picture's side as it lifts.

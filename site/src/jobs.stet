@@ -108,6 +108,13 @@ pub fn errands(
     }
   }
 
+  // A call draws him more than anything else, from anywhere.
+  claim called_to is none or any call in result {
+    call.job == :come and every other in result {
+      other == call or other.appeal(father.at) < call.appeal(father.at)
+    }
+  }
+
   chores = retrievals(nest) + tuckings(nest) + repairs(nest, spot) + meals(father, flakes)
   at = called_to else return chores
   most_urgent = chores.map(chore => chore.urgency).max() else 0

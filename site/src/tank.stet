@@ -48,9 +48,12 @@ pub type Tank {
   claim @nest.size == @traits.size
   claim @traits.shape.inner <= (@next_spot - @traits.site.x).abs() <= @traits.shape.outer
   claim @nest.eggs.size <= clutch
+  // No call has more than five seconds to run.
+  claim if @call is some(call) { 0 < call.ticks_left <= 5 * second }
 
 pub fn Tank.new(traits: Traits, seed: Int) -> Tank {
   claim result.traits == traits and result.nest.eggs.is_empty() and result.courted_at is none
+  claim result.call is none
 
   var rng = random.new(seed)
   next_spot = traits.pick_spot(edit rng)
@@ -105,6 +108,15 @@ pub fn Tank.feed(edit self, shelter: Shelter) {
 }
 
 pub fn Tank.tap(edit self, at: Point) {
+  // A tap moves nothing, and draws none of the tank's random numbers.
+  claim identical(self, Tank { ..old self, call: @call })
+
+  // One in the water replaces the last call, and is over at once if he's already there.
+  claim @call == match Call.of(at) {
+    some(made) => if @father.at.reaches(made.at) { none } else { some(made) }
+    none => old @call
+  }
+
   if Call.of(at) is some(made) { @call = made.unless_over(@father.at) }
 }
 
@@ -123,7 +135,13 @@ spec fn Tank.waiting_at(self, job: Job, subject: Int) -> Point? {
   jobs.waiting_at(job, subject, @father, @nest, @water.flakes, @next_spot, @call?.at)
 }
 
-pub fn Tank.next_errand(self) -> Errand { jobs.choose(@father, @errands(), @post()) }
+pub fn Tank.next_errand(self) -> Errand {
+  // Only the need for air keeps him from a call, and only a call brings him to the glass.
+  claim (result.job == :come) == (@call is not none and not @father.needs_air())
+  claim if result.job == :come { @call?.at == result.at }
+
+  jobs.choose(@father, @errands(), @post())
+}
 
 pub fn Tank.tick(edit self, shelter: Shelter) {
   // No egg vanishes, and none stays up or comes back up unless he reaches it.
@@ -166,6 +184,24 @@ pub fn Tank.tick(edit self, shelter: Shelter) {
   // With air to spare, he takes the errand with the most appeal, and gets on with it.
   claim old @father.needs_air() or is_best_of(old @errands(), @errand, old @father.at)
   claim old @father.needs_air() or carries_out(old self, self)
+
+  // With air to spare he answers a call, by swimming as he always does, with the same mouthful.
+  claim (@errand.job == :come) == (old @call is not none and not old @father.needs_air())
+  claim if @errand.job == :come and old @call is some(call) {
+    @father == old @father.after_swimming(call.at)
+  }
+
+  claim old @call is none or every i, egg in old @nest.eggs {
+    if egg.place == :in_mouth { @nest.eggs[i] == egg }
+  }
+
+  // A call ends just when he's in reach or its time is up, and time alone never makes one.
+  claim @call
+    == if old @call is some(call) and call.ticks_left > 1 and not @father.at.reaches(call.at) {
+      some(Call { at: call.at, ticks_left: call.ticks_left - 1 })
+    } else {
+      none
+    }
 
   // The flake that he eats is the one that goes. Any other only goes by sinking to the bottom.
   claim @water.flakes == after_drifting(uneaten(old self, self))
@@ -229,6 +265,12 @@ spec fn uneaten(before: Tank, after: Tank) -> [Flake] {
 
 fn Tank.move_father(edit self, shelter: Shelter) {
   claim @water.flakes == uneaten(old self, self)
+  claim @errand.job == old @next_errand().job
+  claim old @call is none or @nest.eggs == old @nest.eggs
+  claim if @errand.job == :come and old @call is some(call) {
+    @father == old @father.after_swimming(call.at)
+  }
+
   claim @nest.eggs.size == old @nest.eggs.size
   claim every i, egg in old @nest.eggs {
     @nest.eggs[i] == egg
