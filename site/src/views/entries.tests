@@ -211,7 +211,7 @@ fn open_old_save() -> BrowserTab {
 
 fn leaf_places(tab: BrowserTab) -> List<Text> {
   List.filled_by(tab.count(css(".leaf")), i => {
-    handle = css(".leaf:nth-of-type({i + 1}) [role=slider]")
+    handle = css(":nth-child({i + 1} of .leaf) [role=slider]")
     "{tab.name_of(handle)} {tab.attribute(handle, "aria-valuenow") else panic("it has a place")}"
   })
 }
