@@ -126,6 +126,28 @@ test "pressing Enter twice doesn't give up his sons" {
   expect tab.texts(css(".sons h3")) == three_sons
 }
 
+test "a second Enter or Space on Meet his sons leaves every son on offer" {
+  set_time_limit(120s)
+  (hatched, sons) = each((25, three_sons), (10, ["Saffron"]))
+  key = each("enter", "space")
+  tab = open_after_hatching(hatched)
+  tab.press_in("Meet his sons", key)
+  tab.press(key)
+  expect father_shown(tab) == ["Ember", "generation 1"] and tab.texts(css(".sons h3")) == sons
+  tab.reload()
+  tab.click("Meet his sons")
+  expect father_shown(tab) == ["Ember", "generation 1"] and tab.texts(css(".sons h3")) == sons
+}
+
+test "a keeper who tabs to a son's button raises him with one press" {
+  tab = open_after_hatching(25)
+  tab.press_in("Meet his sons", "enter")
+  for _ in 0..2 { tab.press("tab") }
+  expect tab.is_focused("Raise Pico")
+  tab.press("enter")
+  expect father_shown(tab) == ["Pico", "generation 2"]
+}
+
 test "accepting doesn't give up a brood that another tab saved while the question was open" {
   tab = open_after_hatching(5)
   ask_to_try_again(tab)
