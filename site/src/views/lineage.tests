@@ -1,6 +1,7 @@
 import json
 import test_tabs { BrowserTab, TestColor, css, wait }
 import ../helpers { family_after }
+import ../logbook { entry_of, logbook_of }
 import ../page_helpers { bring_in_the_female, egg_counts, father_shown, open_tank }
 import ../traits { Site }
 
@@ -146,6 +147,34 @@ test "a keeper who tabs to a son's button raises him with one press" {
   expect tab.is_focused("Raise Pico")
   tab.press("enter")
   expect father_shown(tab) == ["Pico", "generation 2"]
+}
+
+// This goes through the page's controls in their order, so it tries any that's added later too.
+test "no control costs a son, a father or an entry, however often the keeper presses it" {
+  set_time_limit(300s)
+  keys: List<Text> = each(["enter", "enter", "space"], ["space", "space", "enter"])
+  tab = open_tank()
+  (family, logbook) = (json.encode(family_after([25, 25])), json.encode(logbook_of([entry_of([])])))
+  tab.store(:local, "family", family)
+  tab.store(:local, "logbook", logbook)
+  var dialogs = List<Text>(), stops = 0
+  while not tab.is_focused("Use this shelter") {
+    tab.press("tab")
+    for key in keys {
+      tab.press(key)
+      expect tab.stored(:local, "family") == family and tab.stored(:local, "logbook") == logbook
+    }
+
+    if tab.count(css("dialog")) > 0 {
+      dialogs.push(tab.name_of(css("dialog")))
+      tab.press("escape")
+    }
+
+    stops += 1
+    expect stops < 40
+  }
+
+  expect dialogs == ["His sons", "Start a new line?"]
 }
 
 test "accepting doesn't give up a brood that another tab saved while the question was open" {
