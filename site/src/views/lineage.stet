@@ -50,7 +50,8 @@ pub view Sons(brood: Brood, on.close) {
   }
 
   <dialog.Dialog aria-label="His sons" class="sons" on.close={on.close()}>
-    <h2>"Which of {@father}'s sons will build next?"</h2>
+    // The focus would otherwise start on the first son's button, where a stray key would raise him.
+    <h2 tabindex="-1" autofocus>"Which of {@father}'s sons will build next?"</h2>
     <p class="muted">
       "{brood.hatched} hatched. It takes 11 for a choice of two sons, and 21 for three."
     </p>
