@@ -2,6 +2,7 @@ import json
 import test_tabs { BrowserTab, TestColor, becomes_true, css, open_blank_tab, wait }
 import ../call { Call }
 import ../helpers { family_after }
+import ../logbook { entry_of, logbook_of }
 import ../page_helpers { click_in_tank, color_in_tank, open_tank, pixels, point_in_tank }
 import ../paint/ring
 import ../seeds { Seeds }
@@ -169,6 +170,81 @@ test "on a phone, a swipe scrolls the page, and neither it nor two fingers call 
   touch(tab, 700, 300)
   tab.finger_up()
   expect job(tab) == come
+}
+
+fn slide(tab: BrowserTab, x: Int, y: Int, finger: Int = 1) {
+  tab.finger_move(css(".glass"), pixels(tab, x), pixels(tab, y + 100), finger: finger)
+}
+
+fn tank_top(tab: BrowserTab) -> F64 { tab.bounding_box(css("#tank")).y }
+
+// A test's page doesn't coast, so here the finger lands just as a swipe back has moved it.
+test "the finger that stops a scroll doesn't call him, and a tap on a still page does at once" {
+  set_time_limit(120s)
+  tab = open_on_a_phone()
+  tab.resize(390, 800)
+  tab.store(:local, "logbook", json.encode(logbook_of(List.filled(6, entry_of([])))))
+  top = tank_top(tab)
+  tab.scroll_by("The water", 0.0, 400.0)
+  wait(1s)
+  expect tank_top(tab) == top - 400.0
+  tab.finger_down(css(".father"), 20.0, 20.0)
+  tab.finger_move(css(".father"), 20.0, 390.0)
+  tab.finger_up()
+  touch(tab, 700, 300)
+  tab.finger_up()
+  expect job(tab) == "Blow bubbles"
+  wait(500ms)
+  expect not has_ring(tab, 700, 300)
+
+  tab.set_frame_rate(20)
+  touch(tab, 700, 300)
+  tab.finger_up()
+  expect job(tab) == come
+  wait(100ms)
+  expect has_ring(tab, 700, 300)
+  touch(tab, 200, 300)
+  tab.finger_up()
+  wait(50ms)
+  expect has_ring(tab, 200, 300) and not has_ring(tab, 700, 300)
+}
+
+// Says that he's still called to 850, 300 if he was before, and otherwise isn't called at all.
+fn is_as_before(tab: BrowserTab, was_called: Bool) -> Bool {
+  wait(250ms)
+  (job(tab) == come) == was_called and has_ring(tab, 850, 300) == was_called
+}
+
+test "turning the wheel while the mouse is down neither makes a call nor ends one" {
+  set_time_limit(120s)
+  was_called = each(false, true)
+  tab = open_at_four_frames()
+  tab.resize(1280, 700)
+  top = tank_top(tab)
+  if was_called { click_in_tank(tab, 850, 300) }
+  point_in_tank(tab, 700, 300)
+  tab.pointer_down()
+  tab.scroll_by("The water", 0.0, 120.0)
+  tab.pointer_up()
+  expect tank_top(tab) == top - 120.0 and is_as_before(tab, was_called)
+}
+
+test "a finger that rests on the water while another drags a leaf neither makes a call nor ends one" {
+  set_time_limit(120s)
+  (was_called, lifts) = (each(false, true), each([1, 2], [2, 1]))
+  tab = open_on_a_phone()
+  tab.tap("Add Lily pad")
+  if was_called {
+    touch(tab, 850, 300)
+    tab.finger_up()
+  }
+
+  touch(tab, 490, 0)
+  touch(tab, 100, 300, finger: 2)
+  slide(tab, 650, 0)
+  for finger in lifts { tab.finger_up(finger: finger) }
+  expect tab.attribute(css("[role=slider]"), "aria-valuenow") == "650"
+  expect is_as_before(tab, was_called)
 }
 
 fn all_saved(tab: BrowserTab) -> List<(Text, Text?)> {
