@@ -247,6 +247,77 @@ test "a finger that rests on the water while another drags a leaf neither makes 
   expect is_as_before(tab, was_called)
 }
 
+type Pointer = mouse | finger
+
+// What else the keeper may be doing. A drag is from a place in the picture, in millimeters.
+type Meanwhile = wheel(pixels: F64) | key(Text) | drag(Pointer, x: Int, y: Int)
+
+fn put_down(tab: BrowserTab, pointer: Pointer, x: Int, y: Int, finger: Int) {
+  if pointer == :finger { return touch(tab, x, y, finger: finger) }
+  point_in_tank(tab, x, y)
+  tab.pointer_down()
+}
+
+fn lift(tab: BrowserTab, pointer: Pointer, finger: Int) {
+  if pointer == :finger { tab.finger_up(finger: finger) } else { tab.pointer_up() }
+}
+
+// Each has a start, a middle in which something moves, and an end.
+fn Meanwhile.do_part(self, tab: BrowserTab, part: Int) {
+  match (self, part) {
+    (:wheel(pixels), 1) => tab.scroll_by("The water", 0.0, pixels)
+    (:key(key), 1) => {
+      top = tank_top(tab)
+      tab.press(key)
+      expect becomes_true(2s, () => tank_top(tab) < top)
+    }
+    (:drag(pointer, x, y), 0) => put_down(tab, pointer, x, y, 2)
+    (:drag(:finger, x, y), 1) => slide(tab, x + 50, y, finger: 2)
+    (:drag(:mouse, x, y), 1) => point_in_tank(tab, x + 50, y)
+    (:drag(pointer, _, _), 2) => lift(tab, pointer, 2)
+    else => {}
+  }
+}
+
+// The page is at its top, so a wheel that's turned up has nothing to move.
+test "no press calls him during a scroll or a drag, whichever starts or ends first, and the next tap does" {
+  set_time_limit(300s)
+  (pointer, meanwhile) = each(
+    (Pointer.mouse, Meanwhile.wheel(40.0)),
+    (:mouse, :wheel(-40.0)),
+    (:mouse, :key("pagedown")),
+    (:mouse, :drag(:finger, 490, 0)),
+    (:finger, :wheel(40.0)),
+    (:finger, :drag(:mouse, 490, 0)),
+    (:finger, :drag(:finger, 490, 0)),
+    (:finger, :drag(:finger, 200, -70)),
+    (:finger, :drag(:finger, 200, 200)),
+  )
+
+  // The press lands before one part, and lifts after the same part or a later one.
+  (lands, lifts) = match (pointer, meanwhile) {
+    (:finger, :drag(:finger, _, _)) => each((0, 0), (0, 2), (1, 1), (1, 2), (2, 2))
+    (_, :drag(_, _, _)) => each((0, 1), (1, 1), (1, 2))
+    else => (1, 1)
+  }
+
+  tab = open_on_a_phone()
+  tab.click("Add Lily pad")
+  tab.focus("Add Frogbit")
+  for part in 0..3 {
+    if part == lands { put_down(tab, pointer, 700, 300, 1) }
+    meanwhile.do_part(tab, part)
+    if part == lifts { lift(tab, pointer, 1) }
+    expect job(tab) == "Blow bubbles"
+  }
+
+  tab.focus("The water")
+  wait(500ms)
+  put_down(tab, pointer, 700, 300, 1)
+  lift(tab, pointer, 1)
+  expect job(tab) == come
+}
+
 fn all_saved(tab: BrowserTab) -> List<(Text, Text?)> {
   tab.stored_keys(:local).map(key => (key, tab.stored(:local, key)))
 }
