@@ -167,6 +167,7 @@ test "on a phone, a swipe scrolls the page, and neither it nor two fingers call 
   tab.finger_move(css(".glass"), pixels(tab, 700), pixels(tab, 200))
   tab.finger_up()
   expect job(tab) == "Blow bubbles" and tab.bounding_box(css("#tank")).y < top - 50.0
+  wait(500ms)
   touch(tab, 700, 300)
   tab.finger_up()
   expect job(tab) == come
@@ -227,6 +228,16 @@ test "turning the wheel while the mouse is down neither makes a call nor ends on
   tab.scroll_by("The water", 0.0, 120.0)
   tab.pointer_up()
   expect tank_top(tab) == top - 120.0 and is_as_before(tab, was_called)
+}
+
+test "a click straight after a scroll calls him" {
+  tab = open_tank()
+  tab.resize(1280, 700)
+  top = tank_top(tab)
+  tab.scroll_by("The water", 0.0, 120.0)
+  expect tank_top(tab) == top - 120.0
+  click_in_tank(tab, 700, 300)
+  expect job(tab) == come
 }
 
 test "a finger that rests on the water while another drags a leaf neither makes a call nor ends one" {
