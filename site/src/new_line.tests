@@ -1,0 +1,77 @@
+// Nothing from a line that the keeper has given up may reach the new one, from any tab.
+import json
+import test_tabs { BrowserTab, css, open_blank_tab, wait }
+import ./family { Family }
+import ./helpers { family_after }
+import ./logbook { entry_of, logbook_of }
+import ./page_helpers { bring_in_the_female, egg_counts, father_shown, open_tank }
+
+with test_tabs
+
+// Gives the family as it's saved, with a father who has the first Ember's name and traits.
+fn with_another_ember(family: Family) -> Text {
+  json.encode(family).replace(json.encode(family.father), json.encode(Family().father))
+}
+
+const eighth_generation = family_after([25, 25, 25, 25, 25, 25, 25, none])
+
+fn start_again(tab: BrowserTab) {
+  for control in ["Start a new line", "Start again"] { tab.click(control) }
+}
+
+// Returns the family and the logbook that another tab saves by starting a new line. That's done in
+// a second browser, so that the test can choose what this tab hears of it.
+fn new_line_after(tab: BrowserTab) -> (Text, Text) {
+  other = open_blank_tab(browser: "other")
+  for key in ["family", "logbook"] { other.store(:local, key, tab.stored(:local, key)) }
+  other.visit("/")
+  start_again(other)
+  saved = saved_line(other)
+  other.close()
+  saved
+}
+
+fn saved_line(tab: BrowserTab) -> (Text, Text) {
+  (tab.stored(:local, "family") else "", tab.stored(:local, "logbook") else "")
+}
+
+fn is_at_the_start(tab: BrowserTab) -> Bool {
+  father_shown(tab) == ["Ember", "generation 1"]
+    and egg_counts(tab).sum() == 0
+    and tab.count(css(".entry")) == 0
+    and tab.texts(css(".prompt button")) == ["Bring in the female"]
+}
+
+test "a new line empties another tab's nest, though its father is just like the first Ember" {
+  set_time_limit(600s)
+  first = open_tank()
+  first.store(:local, "family", with_another_ember(eighth_generation))
+  first.hide()
+  second = open_tank()
+  bring_in_the_female(second)
+  wait(5s)
+  expect father_shown(second) == ["Ember", "generation 8"] and egg_counts(second).sum() == 6
+  first.show()
+  start_again(first)
+  expect is_at_the_start(second)
+  first.hide()
+  wait(3m)
+  first.show()
+  expect is_at_the_start(first) and is_at_the_start(second)
+}
+
+test "a tab that misses a new line gives it no entry and no sons, and ends with an empty nest" {
+  set_time_limit(600s)
+  tab = open_tank()
+  family = each(with_another_ember(eighth_generation), json.encode(family_after([25, none])))
+  tab.store(:local, "family", family)
+  tab.store(:local, "logbook", json.encode(logbook_of([entry_of([])])))
+  bring_in_the_female(tab)
+  new_line = new_line_after(tab)
+  tab.store(:local, "family", new_line.0, is_heard: false)
+  tab.store(:local, "logbook", new_line.1, is_heard: false)
+  wait(22s)
+  expect egg_counts(tab).sum() == 30
+  while father_shown(tab)[1] != "generation 1" { wait(3s) }
+  expect saved_line(tab) == new_line and is_at_the_start(tab)
+}
