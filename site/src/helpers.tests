@@ -17,8 +17,8 @@ pub fn shelter_of(flow: Flow, leaves: [(Plant, Int)]) -> Shelter {
 
 // Raises one brood for each count of fry, and has the last son take over between broods. Where the
 // count is none, the father has no brood yet.
-pub fn family_after(hatches: [Int?]) -> Family {
-  var family = Family()
+pub fn family_after(hatches: [Int?], from: Family = Family()) -> Family {
+  var family = copy from
   for fry in hatches {
     if family.brood?.sons.last() is some(son) { family.hand_over(son) }
     if fry is some(hatched) { family.record_brood(copy family.father, hatched, 1) }

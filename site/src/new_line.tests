@@ -75,3 +75,69 @@ test "a tab that misses a new line gives it no entry and no sons, and ends with 
   while father_shown(tab)[1] != "generation 1" { wait(3s) }
   expect saved_line(tab) == new_line and is_at_the_start(tab)
 }
+
+// The keeper does the same in both lines, so their fathers, broods and sons are all just alike.
+fn played_again(saved: Str, hatches: [Int?]) -> Text {
+  start = json.try_decode<Family>(saved) else panic("the page saved a family")
+  json.encode(family_after(hatches, from: start))
+}
+
+test "no choice about an old line's brood touches the new line's, however alike they are" {
+  set_time_limit(300s)
+  (hatches, controls): (List<Int?>, List<Text>) = each(
+    ([25, 25], ["Meet his sons", "Raise Mango"]),
+    ([25, 25], ["Meet his sons", "Let Tamarind try again", "Give up"]),
+    ([25, 0], ["Let him try again"]),
+  )
+
+  tab = open_tank()
+  tab.store(:local, "family", json.encode(family_after(hatches)))
+  tab.store(:local, "logbook", json.encode(logbook_of([entry_of([])])))
+  (family, logbook) = new_line_after(tab)
+  new_line = (played_again(family, hatches), logbook)
+  tab.store(:local, "family", new_line.0, is_heard: false)
+  tab.store(:local, "logbook", new_line.1, is_heard: false)
+  for control in controls { tab.click(control) }
+  expect saved_line(tab) == new_line and tab.count(css(".entry, dialog")) == 0
+}
+
+test "a question about an old line's sons goes when its tab learns of the new line" {
+  tab = open_tank()
+  tab.store(:local, "family", json.encode(family_after([25, 25])))
+  (family, _) = new_line_after(tab)
+  for control in ["Meet his sons", "Let Tamarind try again"] { tab.click(control) }
+  expect tab.count(css("dialog")) == 2
+  tab.store(:local, "family", played_again(family, [25, 25]))
+  expect tab.count(css("dialog")) == 0
+}
+
+// The family and the logbook are saved one after the other, with no lock. So the old logbook may
+// outlast a crash between the two, or be written back by a tab whose brood ends at that moment.
+test "an old line's logbook that's still saved shows in no new line, and joins none" {
+  set_time_limit(300s)
+  tab = open_tank()
+  tab.store(:local, "family", json.encode(family_after([25, none])))
+  tab.store(:local, "logbook", json.encode(logbook_of([entry_of([], generation: 7)])))
+  expect tab.count(css(".entry")) == 1
+  tab.store(:local, "family", new_line_after(tab).0)
+  expect is_at_the_start(tab)
+  tab.reload()
+  expect is_at_the_start(tab)
+  bring_in_the_female(tab)
+  while tab.count(css(".prompt button")) == 0 { wait(3s) }
+  tab.reload()
+  expect tab.texts(css(".entry h3")) == ["Ember generation 1, entry 1"]
+}
+
+test "a father's eggs don't pass to one just like him in another line or generation" {
+  set_time_limit(120s)
+  tab = open_tank()
+  tab.store(:local, "family", json.encode(family_after([25, none])))
+  successor = each(with_another_ember(eighth_generation), new_line_after(tab).0)
+  tab.store(:local, "family", json.encode(Family()))
+  bring_in_the_female(tab)
+  wait(5s)
+  expect egg_counts(tab).sum() == 6
+  tab.store(:local, "family", successor)
+  expect egg_counts(tab).sum() == 0
+}
