@@ -19,6 +19,7 @@ with Seeds = RandomSeeds {}
 claim before keeper.try_again(brood) { brood.sons.is_empty() or dialog.confirm returned true }
 claim before keeper.start_new_line() { dialog.confirm returned true }
 claim never uses Family.try_again except [keeper.try_again]
+claim never uses Family.start_new_line except [keeper.start_new_line]
 
 // Only time passing in the tank can write an entry.
 claim never uses Logbook.add except [keeper.pass_time]

@@ -13,24 +13,24 @@ test "a father whose bubbles can't get finer or larger still has three different
   size = each(BubbleSize.fine, BubbleSize.huge)
   father = Fish { name: "Ember", traits: Traits { size, site: :middle, shape: :mound } }
   var family = Family { father }
-  family.record_brood(father, 30, each(0..20))
+  family.record_brood(family.sire(), 30, each(0..20))
   expect Set.of(sons_of(family).map(son => son.traits)).size == 3
 }
 
 test "a son takes over once, and his brother can't follow him" {
   var family = family_after([25])
   sons = sons_of(family)
-  for son in [sons[1], sons[1], sons[2]] { family.hand_over(son) }
+  for son in [sons[1], sons[1], sons[2]] { family.hand_over(family.sire(), son) }
   expect family.father.name == "Pico" and family.generation() == 2
   expect family.forebears == [Forebear { fish: Family().father, hatched: 25 }]
 }
 
 test "a brood's result stands until a larger one ends, or the keeper tries again" {
   var family = family_after([5])
-  for hatched in [0, 5] { family.record_brood(Family().father, hatched, 2) }
+  for hatched in [0, 5] { family.record_brood(Family().sire(), hatched, 2) }
   expect family == family_after([5])
-  family.record_brood(Family().father, 6, 1)
+  family.record_brood(Family().sire(), 6, 1)
   expect family == family_after([6])
-  family.try_again(Brood { hatched: 6, sons: sons_of(family) })
+  family.try_again(family.sire(), Brood { hatched: 6, sons: sons_of(family) })
   expect family == Family()
 }

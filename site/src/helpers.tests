@@ -20,8 +20,8 @@ pub fn shelter_of(flow: Flow, leaves: [(Plant, Int)]) -> Shelter {
 pub fn family_after(hatches: [Int?], from: Family = Family()) -> Family {
   var family = copy from
   for fry in hatches {
-    if family.brood?.sons.last() is some(son) { family.hand_over(son) }
-    if fry is some(hatched) { family.record_brood(copy family.father, hatched, 1) }
+    if family.brood?.sons.last() is some(son) { family.hand_over(family.sire(), son) }
+    if fry is some(hatched) { family.record_brood(family.sire(), hatched, 1) }
   }
 
   family

@@ -17,11 +17,11 @@ live saved_shelter = storage.slot("shelter", Shelter())
 live saved_logbook = storage.slot("logbook", Logbook())
 pub live family = @saved_family.value
 pub live shelter = @saved_shelter.value
-pub live logbook = @saved_logbook.value
+pub live logbook = @saved_logbook.value.in_line(@family.line)
 
 // The sire is the father in this tab's tank.
-var sire = @family.father
-pub var tank = Tank(@sire.traits, Seeds.fresh())
+var sire = @family.sire()
+pub var tank = Tank(@sire.fish.traits, Seeds.fresh())
 pub var pose = Pose {}
 
 // A brood that has ended in another tab waits until the one in this tank is over too.
@@ -71,37 +71,40 @@ pub fn tap(at: Point) { @tank.tap(at) }
 
 pub fn court() { @tank.court() }
 
-// The entry is written first, since saving the family may bring news that another father has taken
-// over this tank.
+// Saving the family may bring news that another father has taken over this tank, or that its line
+// has been given up. So the entry is made before that, and written after it.
 fn record_brood() {
-  entry = Entry.of(@tank, @sire, @family.generation()) else panic("the brood is over")
+  father = copy @sire
+  entry = Entry.of(@tank, father.fish, father.generation) else panic("the brood is over")
   seed = Seeds.fresh()
-  @saved_logbook.change(it => it.add(entry))
-  @saved_family.change(it => it.record_brood(entry.father, entry.hatched, seed))
+  @saved_family.change(it => it.record_brood(father, entry.hatched, seed))
+  if father.line == @family.line { @saved_logbook.change(it => it.add(entry, father.line)) }
 }
 
 pub fn hand_over(son: Fish) {
-  @saved_family.change(it => it.hand_over(son))
+  father = copy @sire
+  @saved_family.change(it => it.hand_over(father, son))
   follow_family()
 }
 
 pub fn try_again(given_up: Brood) {
-  @saved_family.change(it => it.try_again(given_up))
+  father = copy @sire
+  @saved_family.change(it => it.try_again(father, given_up))
   follow_family()
 }
 
 pub fn start_new_line() {
-  @saved_family.set(Family())
-  @saved_logbook.set(Logbook())
+  @saved_family.change(it => it.start_new_line())
+  @saved_logbook.set(Logbook(line: @family.line))
   start_nest()
 }
 
 // A new father gets a new nest. So does one who is trying again, unless he has eggs to tend here.
 fn follow_family() {
-  if @sire != @family.father or (@family.brood is none and not @tank.is_brooding()) { start_nest() }
+  if @sire != @family.sire() or (@family.brood is none and not @tank.is_brooding()) { start_nest() }
 }
 
 fn start_nest() {
-  @sire = @family.father
-  @tank = Tank(@sire.traits, Seeds.fresh())
+  @sire = @family.sire()
+  @tank = Tank(@sire.fish.traits, Seeds.fresh())
 }

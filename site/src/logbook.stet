@@ -53,25 +53,40 @@ pub proof fn adds_up_to_thirty(entry: Entry) {
 }
 
 // The newest entry is first. `written` counts them all, including those that have been pushed out.
-pub type Logbook { pub readonly entries: List<Entry> = [], written: Size = 0 }
+// `line` is the family's line that they were written in.
+pub type Logbook { pub readonly entries: List<Entry> = [], written: Size = 0, line: Int = 0 }
   claim @entries.size <= max_entries
 
 pub Logbook is Json
 
-pub fn Logbook.new() -> Logbook { Logbook {} }
+pub fn Logbook.new(line: Int = 0) -> Logbook { Logbook { line } }
+
+// The logbook is saved apart from the family, so it may be left over from a line that's been given
+// up. One from a later line is kept, since a family that can't be read starts its count again.
+pub fn Logbook.in_line(take self, line: Int) -> Logbook {
+  claim if @line < line { result.entries.is_empty() } else { result.entries == @entries }
+
+  if @line < line { Logbook(line: line) } else { Logbook { ..self, line } }
+}
 
 // An entry keeps its number as newer ones come, which tells it from any that's just like it.
 pub fn Logbook.number_at(self, index: Int) -> Int { @written - index }
 
-pub fn Logbook.add(edit self, entry: Entry) {
-  claim @entries == [entry] + (old @entries)[..min(old @entries.size, 49)]
+pub fn Logbook.add(edit self, entry: Entry, line: Int) {
+  spec earlier = if old @line < line { [] } else { old @entries }
+  claim @entries == [entry] + earlier[..min(earlier.size, 49)]
 
-  // No entry changes, or goes before there are 50 newer ones.
-  claim every newer, kept in old @entries {
+  // No entry changes, or goes before there are 50 newer ones, unless its line has been given up.
+  claim old @line < line or every newer, kept in old @entries {
     newer + 1 >= 50
       or (@entries.get(newer + 1) == kept and @number_at(newer + 1) == old @number_at(newer))
   }
 
+  // The entry shows in its own line, and nothing that's here shows in any later one.
+  claim @in_line(line).entries == @entries
+  claim every later: Int { later <= line or @in_line(later).entries.is_empty() }
+
+  self = @in_line(line)
   @entries.insert(0, entry)
   @entries.truncate(max_entries)
   @written += 1

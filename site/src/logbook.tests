@@ -53,7 +53,7 @@ pub fn entry_of(
 // The entries are given oldest first.
 pub fn logbook_of(entries: [Entry]) -> Logbook {
   var logbook = Logbook()
-  for entry in entries { logbook.add(entry) }
+  for entry in entries { logbook.add(entry, 0) }
   logbook
 }
 
@@ -67,6 +67,14 @@ test "the logbook keeps the newest fifty, newest first" {
 
 test "two broods that end just alike get an entry each" {
   expect logbook_of([entry_of([]), entry_of([])]).entries.size == 2
+}
+
+test "a logbook goes on under a family that couldn't be read, until the next new line" {
+  var logbook = Logbook(line: 3)
+  logbook.add(entry_of([]), 3)
+  expect logbook.in_line(0).entries.size == 1
+  logbook.add(entry_of([]), 0)
+  expect logbook.in_line(0).entries.size == 2 and logbook.in_line(1) == Logbook(line: 1)
 }
 
 test "a saved entry whose eggs don't add up to thirty isn't read" {

@@ -226,6 +226,32 @@ test "a save from before the logbook opens whole, with an empty one" {
   expect tab.texts(css(".sons h3")) == ["Cinder", "Otto", "Clove"]
 }
 
+// The page saved this before it told one line from another.
+const old_logbook = """
+  \{"entries":[
+  \{"father":\{"name":"Basil","traits":\{"size":"huge","site":"middle","shape":"sheet"}},
+  "generation":3,"hatched":28,
+  "losses":\{"falls":[\{"reason":"missed","x":49000},\{"reason":"drip","x":52000}],"while_hungry":0},
+  "shelter":\{"leaves":[\{"plant":"lily","x":42000}],"flow":"steady"},"has_shelter_changed":false},
+  \{"father":\{"name":"Ember","traits":\{"size":"large","site":"middle","shape":"mound"}},
+  "generation":1,"hatched":30,"losses":\{"falls":[],"while_hungry":0},
+  "shelter":\{"leaves":[],"flow":"gentle"},"has_shelter_changed":true}
+  ],"written":2}
+  """
+
+test "a save from before lines were told apart keeps its entries, and its line goes on" {
+  tab = open_old_save()
+  tab.store(:local, "logbook", old_logbook)
+  tab.reload()
+  titles: List<Text> = ["Basil generation 3, entry 2", "Ember generation 1, entry 1"]
+  expect tab.texts(css(".entry h3")) == titles
+  expect costs(tab, 1) == "Missed catches 1 Drips 1 The current 0 Stale water 0 Old age 0"
+  for control in ["Meet his sons", "Raise Otto"] { tab.click(control) }
+  tab.reload()
+  expect father_shown(tab) == ["Otto", "generation 4"] and tab.texts(css(".entry h3")) == titles
+  expect tab.count(css(".forebears tbody tr")) == 3
+}
+
 fn fill_logbook(tab: BrowserTab) {
   tab.store(:local, "logbook", json.encode(logbook_of(List.filled(50, entry_of([])))))
 }

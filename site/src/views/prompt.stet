@@ -14,7 +14,8 @@ pub view Prompt() {
       }
     </p>
     if keeper.ended_brood is some(brood) {
-      <NextGeneration brood={brood}/>
+      // A choice or a question that's open about one father's sons doesn't pass to another's.
+      <NextGeneration key={keeper.family.sire()} brood={brood}/>
     } else if keeper.tank.stage() == :building {
       <button class="primary" disabled={not keeper.tank.can_court()} on.click={keeper.court()}>
         "Bring in the female"
