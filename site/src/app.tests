@@ -1,7 +1,9 @@
 import json
 import test_tabs { BrowserTab, becomes_true, css, wait }
 import ./helpers { family_after }
-import ./page_helpers { bring_in_the_female, color_in_tank, egg_counts, gauge, open_tank, pixels }
+import ./page_helpers {
+  bring_in_the_female, click_in_tank, color_in_tank, egg_counts, gauge, open_tank, pixels,
+}
 import ./shelter { Plant }
 
 with test_tabs
@@ -165,6 +167,58 @@ test "the advice follows the raft, his hunger and the water" {
   expect tab.has_text(css(".prompt"), "He's hungry")
   tab.click("Feed him a pinch")
   expect tab.has_text(css(".prompt"), "The water is stale")
+}
+
+fn line(tab: BrowserTab) -> Text { tab.texts(css(".prompt p")).join(" ") }
+
+// Calls him from one side of the tank to the other, every two seconds.
+fn lead_about(tab: BrowserTab, time: Duration) {
+  for i in 0..time.ms() / 2000 {
+    click_in_tank(tab, if i % 2 == 0 { 850 } else { 50 }, 300)
+    wait(2s)
+  }
+}
+
+test "the line doesn't say that his raft keeps breaking when he has blown nothing" {
+  set_time_limit(180s)
+  tab = open_tank()
+  for control in ["Add Lily pad", "Off"] { tab.click(control) }
+  for time in [22s, 18s] {
+    lead_about(tab, time)
+    expect tab.name_of(css("#tank")) == "A gourami under a raft of 0 bubbles"
+    expect line(tab) == "He's blowing a raft for his eggs. Float some leaves to shelter it."
+  }
+}
+
+test "when his raft does keep breaking, the line asks for less current only if there is some" {
+  set_time_limit(180s)
+  tab = open_tank()
+  tab.click("Off")
+  wait(12s)
+  lead_about(tab, 20s)
+  expect tab.is_disabled("Bring in the female")
+  expect line(tab) == "His raft keeps breaking. Try a leaf."
+  tab.click("Gentle")
+  expect line(tab) == "His raft keeps breaking. Try a leaf, or less current."
+}
+
+test "the line says to turn the filter up only while it's Off or Gentle" {
+  set_time_limit(300s)
+  tab = open_tank()
+  tab.click("Off")
+  wait(112s)
+  expect gauge(tab, "Fresh water") == "0%"
+  tab.click("Feed him a pinch")
+  for flow in ["Off", "Gentle"] {
+    tab.click(flow)
+    expect line(tab) == "The water is stale. Turn the filter up, or feed him less."
+  }
+
+  for flow in ["Steady", "Strong"] {
+    tab.click(flow)
+    expect line(tab)
+      == "The water is stale, and the filter is clearing it. Leftovers will slow that."
+  }
 }
 
 test "the page fits any window, at each stage of the family" {
