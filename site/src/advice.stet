@@ -1,10 +1,20 @@
 // What the page tells the keeper.
 import ./family { Brood }
 import ./raft { Cause }
+import ./shelter { Flow }
 import ./space { second }
 import ./tank { Tank, clutch }
 
-pub fn advise(tank: Tank) -> Text {
+pub fn advise(tank: Tank, flow: Flow) -> Text {
+  // No raft is said to break unless he has blown enough for half of one, and some have popped.
+  claim if result.starts_with("His raft keeps breaking.") {
+    2 * tank.nest.next_id >= tank.traits.size.raft and tank.nest.bubbles.size < tank.nest.next_id
+  }
+
+  // The keeper is never sent to calm still water, or to turn up a filter that's doing its job.
+  claim if result.ends_with("less current.") { flow.strength > 0 }
+  claim if result.starts_with("The water is stale. Turn the filter up") { flow is :off | :gentle }
+
   if tank.father.is_hungry() and tank.water.flakes.is_empty() {
     return "He's hungry, and slowing down. Feed him at the next lull."
   }

@@ -32,7 +32,7 @@ test "the line gives the cure for stale water during a brood" {
   tank.court()
   keep_until(edit tank, roof, now => (now.falls.get(:stale_water) else 0) >= 20)
   (stale, all) = (tank.falls[:stale_water], tank.falls.values().sum())
-  expect advise(tank)
+  expect advise(tank, :gentle)
     == "Each egg needs a minute in the nest. Stale water caused {stale} of {all} falls. {cure}"
 }
 
@@ -61,6 +61,6 @@ test "the advice about stale water waits until it's under 45% fresh" {
   var tank = Tank(Family().father.traits, 1)
   for fresh in [59, 45, 44] {
     keep_until(edit tank, shelter_of(:off, []), now => 100 - now.water.staleness() == fresh)
-    expect advise(tank).starts_with("The water is stale.") == (fresh == 44)
+    expect advise(tank, :off).starts_with("The water is stale.") == (fresh == 44)
   }
 }

@@ -10,7 +10,7 @@ pub view Prompt() {
       if keeper.ended_brood is some(brood) {
         "{report(brood, keeper.tank)}"
       } else {
-        "{advise(keeper.tank)}"
+        "{advise(keeper.tank, keeper.shelter.flow)}"
       }
     </p>
     if keeper.ended_brood is some(brood) {
