@@ -20,12 +20,19 @@ pub fn advise(tank: Tank, flow: Flow) -> Text {
   }
 
   if tank.water.is_stale() {
-    return "The water is stale. Turn the filter up, or feed him less."
+    return match flow {
+      :off | :gentle => "The water is stale. Turn the filter up, or feed him less."
+      :steady | :strong =>
+        "The water is stale, and the filter is clearing it. Leftovers will slow that."
+    }
   }
 
   match tank.stage() {
     :building if tank.can_court() => "His raft will do. Shelter it with leaves, then call her in."
-    :building if tank.time > 20 * second => "His raft keeps breaking. Try a leaf, or less current."
+    :building if tank.time > 20 * second and tank.has_blown_half_a_raft() => match flow {
+      :off => "His raft keeps breaking. Try a leaf."
+      else => "His raft keeps breaking. Try a leaf, or less current."
+    }
     :building => "He's blowing a raft for his eggs. Float some leaves to shelter it."
     :spawning => "She's laying. He has to catch each egg and tuck it into a bubble."
     :guarding | :finished => "Each egg needs a minute in the nest. {blame(tank.falls)}"

@@ -1,6 +1,7 @@
 import ./family { Family }
 import ./helpers { raised_under_a_lily, shelter_of }
 import ./shelter { Shelter }
+import ./space { Point, mm }
 
 const cure = "A stronger filter and fewer leftovers keep it fresh."
 
@@ -34,6 +35,27 @@ test "the line gives the cure for stale water during a brood" {
   (stale, all) = (tank.falls[:stale_water], tank.falls.values().sum())
   expect advise(tank, :gentle)
     == "Each egg needs a minute in the nest. Stale water caused {stale} of {all} falls. {cure}"
+}
+
+test "his raft keeps breaking only from the thirteenth bubble, which makes half of one" {
+  (blown, line) = each(
+    (12, "He's blowing a raft for his eggs. Float some leaves to shelter it."),
+    (13, "His raft keeps breaking. Try a leaf, or less current."),
+  )
+
+  roof = shelter_of(:strong, [(:lily, 490)])
+  var tank = Tank(Family().father.traits, 1), seen = Set<Int>()
+  while seen.size < blown {
+    tank.tick(roof)
+    for id, _ in tank.nest.bubbles { seen.add(id) }
+  }
+
+  while tank.time <= 20 * second or tank.nest.bubbles.size == blown {
+    tank.tap(Point { x: if tank.time / second % 4 < 2 { 850 * mm } else { 50 * mm }, y: 300 * mm })
+    tank.tick(roof)
+  }
+
+  expect tank.nest.bubbles.all((id, _) => seen.has(id)) and advise(tank, :strong) == line
 }
 
 fn line_after(tank: Tank) -> Text {

@@ -83,6 +83,9 @@ pub fn Tank.losses(self) -> Losses {
 
 pub fn Tank.raft_percent(self) -> Int { min(@nest.bubbles.size * 100 / @traits.size.raft, 100) }
 
+// The nest numbers its bubbles as he blows them, so this counts those that have popped too.
+pub fn Tank.has_blown_half_a_raft(self) -> Bool { 2 * @nest.next_id >= @traits.size.raft }
+
 // The female wants to see half a raft.
 pub fn Tank.can_court(self) -> Bool { @courted_at is none and @raft_percent() >= 50 }
 
