@@ -71,7 +71,7 @@ test "after a brood, the line blames what lost the most eggs, and not what dropp
 
 test "missed catches are blamed when they tie with old age" {
   expect line_after(raised_under_a_lily(3))
-    == "16 of 30 eggs hatched. Missed catches cost 6 eggs. Shelter his raft, and bring her in while it's young."
+    == "16 of 30 eggs hatched. Missed catches cost 6 eggs. Mending and calls keep him from new eggs. A young, sheltered raft needs least mending, but even then a few may get past him."
 }
 
 test "the cure for a father who was never fed is food" {

@@ -5,7 +5,7 @@ fn lesson_of(reasons: [Reason], while_hungry: Int = 0) -> Text? {
 test "each reason has its cure, and with no losses there's no lesson" {
   expect lesson_of([]) is none
   expect Reason.all.filter_map(reason => lesson_of([reason])) == [
-    "Missed catches cost 1 egg. Shelter his raft, and bring her in while it's young.",
+    "Missed catches cost 1 egg. Mending and calls keep him from new eggs. A young, sheltered raft needs least mending, but even then a few may get past him.",
     "Drips cost 1 egg. A lily pad over the raft keeps them off.",
     "The current cost 1 egg. Frogbit to the left of the raft calms it.",
     "Stale water cost 1 egg. A stronger filter and fewer leftovers keep it fresh.",

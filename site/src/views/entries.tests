@@ -246,6 +246,9 @@ test "a save from before lines were told apart keeps its entries, and its line g
   titles: List<Text> = ["Basil generation 3, entry 2", "Ember generation 1, entry 1"]
   expect tab.texts(css(".entry h3")) == titles
   expect costs(tab, 1) == "Missed catches 1 Drips 1 The current 0 Stale water 0 Old age 0"
+  expect tab.texts(css(".lesson")) == [
+    "Missed catches cost 1 egg. Mending and calls keep him from new eggs. A young, sheltered raft needs least mending, but even then a few may get past him.",
+  ]
   for control in ["Meet his sons", "Raise Otto"] { tab.click(control) }
   tab.reload()
   expect father_shown(tab) == ["Otto", "generation 4"] and tab.texts(css(".entry h3")) == titles
