@@ -74,6 +74,36 @@ test "missed catches are blamed when they tie with old age" {
     == "16 of 30 eggs hatched. Missed catches cost 6 eggs. Mending and calls keep him from new eggs. A young, sheltered raft needs least mending, but even then a few may get past him."
 }
 
+// He has every leaf and is fed when he's hungry, and she's brought in at the first chance. He's
+// called away each second until the tank is `called_until` seconds old.
+fn well_kept(seed: Int, called_until: Int) -> Tank {
+  best = shelter_of(:steady, [(:lily, 490), (:almond, 490), (:frogbit, 370)])
+  var tank = Tank(Family().father.traits, seed)
+  while tank.stage() != :finished {
+    tank.court()
+    if tank.father.is_hungry() and tank.water.flakes.is_empty() { tank.feed(best) }
+    if tank.is_brooding() and tank.time < called_until * second and tank.time % second == 0 {
+      tank.tap(Point { x: if tank.time / second % 2 == 0 { 850 * mm } else { 750 * mm }, y: 0 })
+    }
+
+    tank.tick(best)
+  }
+
+  tank
+}
+
+test "a keeper who has left nothing undone is told why catches were missed, and that some will be" {
+  set_time_limit(120s)
+  for called_until in [0, 25, 45] {
+    lines = List.filled_by(4, seed => line_after(well_kept(seed, called_until)))
+    about_catches = lines.filter(line => line.contains("Missed catches cost"))
+    expect not about_catches.is_empty()
+    for line in about_catches {
+      expect line.contains("Mending and calls keep him") and line.contains("even then a few may")
+    }
+  }
+}
+
 test "the cure for a father who was never fed is food" {
   expect line_after(raised_under_a_lily(1, feeds: false, court_from: 35))
     == "3 of 30 eggs hatched. Stale water cost 16 eggs. He was hungry, so feed him sooner."
