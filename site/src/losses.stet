@@ -2,7 +2,7 @@
 import json { Json }
 
 pub table Reason | label: Str       | cure: Str {
-  missed         | "Missed catches" | "Shelter his raft, and bring her in while it's young."
+  missed         | "Missed catches" | "Mending and calls keep him from new eggs. A young, sheltered raft needs least mending, but even then a few may get past him."
   drip           | "Drips"          | "A lily pad over the raft keeps them off."
   current        | "The current"    | "Frogbit to the left of the raft calms it."
   stale_water    | "Stale water"    | "A stronger filter and fewer leftovers keep it fresh."

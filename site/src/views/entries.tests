@@ -9,13 +9,13 @@ import ../space { second }
 import ../tank { Tank }
 import ../traits { Traits }
 
-data SeedOne {}
+data FixedSeed { seed: Int }
 
-SeedOne is Seeds {
-  fn fresh(self) -> Int { 1 }
+FixedSeed is Seeds {
+  fn fresh(self) -> Int { @seed }
 }
 
-with test_tabs, Seeds = SeedOne {}
+with test_tabs, Seeds = FixedSeed { seed: 1 }
 
 fn open_with(entries: [Entry]) -> BrowserTab {
   tab = open_tank()
@@ -81,9 +81,9 @@ fn run_ticks(tab: BrowserTab, ticks: Int) {
 }
 
 // A second tank, from the same seed, says at which tick to press each button.
-fn keep_ember_under_a_lily(tab: BrowserTab) {
+fn keep_ember_under_a_lily(tab: BrowserTab, seed: Int) {
   roof = shelter_of(:gentle, [(:lily, 490)])
-  var tank = Tank(Family().father.traits, 1), shown = 0
+  var tank = Tank(Family().father.traits, seed), shown = 0
   tab.click("Add Lily pad")
   while tank.stage() != :finished {
     needs_food = tank.father.is_hungry() and tank.water.flakes.is_empty()
@@ -108,7 +108,7 @@ test "a brood gets its entry as it ends, and has just that one after a reload" {
   set_time_limit(600s)
   tab = open_blank_tab()
   tab.visit("/")
-  keep_ember_under_a_lily(tab)
+  keep_ember_under_a_lily(tab, 1)
   lesson = "The current cost 9 eggs. Frogbit to the left of the raft calms it."
   expect tab.texts(css(".prompt p")) == ["13 of 30 eggs hatched. {lesson}"]
   for _ in 0..2 {
@@ -125,6 +125,27 @@ test "a brood gets its entry as it ends, and has just that one after a reload" {
     expect costs(tab, 1) == "Missed catches 5 Drips 0 The current 9 Stale water 0 Old age 3"
     tab.reload()
   }
+}
+
+fn prompt_heights(tab: BrowserTab) -> List<F64> {
+  [320, 360, 480, 390].map(width => {
+    tab.resize(width, 800)
+    expect not tab.overflows_horizontally(css("html, .prompt, .prompt p, .entry"))
+    tab.bounding_box(css(".prompt")).height
+  })
+}
+
+test "the longest lesson fits a phone, and doesn't move the tools"
+    with Seeds = FixedSeed { seed: 3 } {
+  set_time_limit(600s)
+  tab = open_blank_tab()
+  tab.visit("/")
+  heights = prompt_heights(tab)
+  keep_ember_under_a_lily(tab, 3)
+  lesson = "Missed catches cost 6 eggs. Mending and calls keep him from new eggs. A young, sheltered raft needs least mending, but even then a few may get past him."
+  expect tab.texts(css(".prompt p")) == ["16 of 30 eggs hatched. {lesson}"]
+  tab.focus("Use this shelter")
+  expect tab.texts(css(".lesson")) == [lesson] and prompt_heights(tab) == heights
 }
 
 fn hatch_counts(tab: BrowserTab) -> List<Text> { tab.texts(css(".entry .hatched")) }

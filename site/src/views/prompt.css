@@ -8,7 +8,15 @@ button { flex: none }
   p { font-size: 1rem }
 }
 
-/* The longest report takes five lines here. */
-@media (width < 22.5rem) {
-  .prompt { min-height: 6.25rem }
+/* The longest report takes up to six lines here, then seven, and then nine. */
+@media (width < 30rem) {
+  .prompt { min-height: 7.5rem }
+}
+
+@media (width < 23.25rem) {
+  .prompt { min-height: 8.75rem }
+}
+
+@media (width < 22rem) {
+  .prompt { min-height: 11.25rem }
 }
