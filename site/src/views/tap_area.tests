@@ -168,7 +168,10 @@ test "on a phone, a swipe scrolls the page, and neither it nor two fingers call 
   tab.finger_up()
   expect job(tab) == "Blow bubbles" and tab.bounding_box(css("#tank")).y < top - 50.0
   wait(500ms)
-  touch(tab, 700, 300)
+
+  // The swipe may have hidden the top of the glass. `touch` would then scroll that back into view,
+  // and a finger that lands on a moving page isn't a call.
+  tab.finger_down(css(".water"), pixels(tab, 700), pixels(tab, 300))
   tab.finger_up()
   expect job(tab) == come
 }
