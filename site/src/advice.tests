@@ -1,5 +1,4 @@
-import ./family { Family }
-import ./helpers { raised_under_a_lily, shelter_of }
+import ./helpers { embers_tank, feed_if_wanted, one_lily, raised_under_a_lily, shelter_of }
 import ./shelter { Shelter }
 import ./space { Point, mm }
 
@@ -17,21 +16,20 @@ test "in a tie, the cure goes with the cause that's named" {
   expect line is "Drips caused 4 of 8 falls." or line == "Stale water caused 4 of 8 falls. {cure}"
 }
 
-// He's fed whenever he's hungry, since that advice would come first.
+// He's fed after each tick and not before it, so that the advice is never about his hunger.
 fn keep_until(edit tank: Tank, arranged: Shelter, condition: fn(Tank) -> Bool) {
   while not condition(tank) {
     tank.tick(arranged)
-    if tank.father.is_hungry() and tank.water.flakes.is_empty() { tank.feed(arranged) }
+    feed_if_wanted(edit tank, arranged)
     expect tank.time < 300 * second
   }
 }
 
 test "the line gives the cure for stale water during a brood" {
-  roof = shelter_of(:gentle, [(:lily, 490)])
-  var tank = Tank(Family().father.traits, 1)
-  keep_until(edit tank, roof, now => now.can_court())
+  var tank = embers_tank(1)
+  keep_until(edit tank, one_lily, now => now.can_court())
   tank.court()
-  keep_until(edit tank, roof, now => (now.falls.get(:stale_water) else 0) >= 20)
+  keep_until(edit tank, one_lily, now => (now.falls.get(:stale_water) else 0) >= 20)
   (stale, all) = (tank.falls[:stale_water], tank.falls.values().sum())
   expect advise(tank, :gentle)
     == "Each egg needs a minute in the nest. Stale water caused {stale} of {all} falls. {cure}"
@@ -44,7 +42,7 @@ test "his raft keeps breaking only from the thirteenth bubble, which makes half 
   )
 
   roof = shelter_of(:strong, [(:lily, 490)])
-  var tank = Tank(Family().father.traits, 1), seen = Set<Int>()
+  var tank = embers_tank(1), seen = Set<Int>()
   while seen.size < blown {
     tank.tick(roof)
     for id, _ in tank.nest.bubbles { seen.add(id) }
@@ -74,14 +72,14 @@ test "missed catches are blamed when they tie with old age" {
     == "16 of 30 eggs hatched. Missed catches cost 6 eggs. Mending and calls keep him from new eggs. A young, sheltered raft needs least mending, but even then a few may get past him."
 }
 
-// He has every leaf and is fed when he's hungry, and she's brought in at the first chance. He's
-// called away each second until the tank is `called_until` seconds old.
+// This is `raised` with every leaf, but during the brood he's called away each second until the
+// tank is `called_until` seconds old.
 fn well_kept(seed: Int, called_until: Int) -> Tank {
   best = shelter_of(:steady, [(:lily, 490), (:almond, 490), (:frogbit, 370)])
-  var tank = Tank(Family().father.traits, seed)
+  var tank = embers_tank(seed)
   while tank.stage() != :finished {
     tank.court()
-    if tank.father.is_hungry() and tank.water.flakes.is_empty() { tank.feed(best) }
+    feed_if_wanted(edit tank, best)
     if tank.is_brooding() and tank.time < called_until * second and tank.time % second == 0 {
       tank.tap(Point { x: if tank.time / second % 2 == 0 { 850 * mm } else { 750 * mm }, y: 0 })
     }
@@ -110,7 +108,7 @@ test "the cure for a father who was never fed is food" {
 }
 
 test "the advice about stale water waits until it's under 45% fresh" {
-  var tank = Tank(Family().father.traits, 1)
+  var tank = embers_tank(1)
   for fresh in [59, 45, 44] {
     keep_until(edit tank, shelter_of(:off, []), now => 100 - now.water.staleness() == fresh)
     expect advise(tank, :off).starts_with("The water is stale.") == (fresh == 44)

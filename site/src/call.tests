@@ -1,12 +1,9 @@
 import random
-import ./family { Family }
-import ./helpers { shelter_of }
+import ./helpers { embers_tank, feed_if_wanted, one_lily }
 import ./shelter { Shelter }
 import ./tank { Tank }
 
 fn spot(x: Int, y: Int) -> Point { Point { x: x * mm, y: y * mm } }
-
-fn new_tank() -> Tank { Tank(Family().father.traits, 1) }
 
 fn run(edit tank: Tank, ticks: Int) {
   for _ in 0..ticks { tank.tick(Shelter()) }
@@ -22,7 +19,7 @@ fn see_out(edit tank: Tank) -> Int {
 fn is_about_a_second_and_a_half(ticks: Int) -> Bool { 80 <= ticks <= 105 }
 
 test "he comes to a tap before he blows a bubble, and then goes back to work" {
-  var tank = new_tank()
+  var tank = embers_tank(1)
   tank.tap(spot(700, 300))
   expect tank.call?.at == spot(700, 300) and tank.next_errand().job == :come
   expect is_about_a_second_and_a_half(see_out(edit tank))
@@ -31,7 +28,7 @@ test "he comes to a tap before he blows a bubble, and then goes back to work" {
 }
 
 test "a second tap turns him round, and he never goes back for the first" {
-  var tank = new_tank()
+  var tank = embers_tank(1)
   tank.tap(spot(700, 300))
   run(edit tank, second / 2)
   tank.tap(spot(200, 300))
@@ -45,7 +42,7 @@ test "a second tap turns him round, and he never goes back for the first" {
 }
 
 test "a tap on the sand calls him to the bottom there" {
-  var tank = new_tank()
+  var tank = embers_tank(1)
   tank.tap(spot(200, each(365, 380, 429)))
   expect tank.call?.at == spot(200, 380)
   expect is_about_a_second_and_a_half(see_out(edit tank))
@@ -56,7 +53,7 @@ expect Call.of(spot(400, 369))?.at == spot(400, 369)
 expect Call.of(spot(-2, 0))?.at == spot(0, 0) and Call.of(spot(902, 366))?.at == spot(900, 380)
 
 test "a tap above the water makes no call, and ends none" {
-  var tank = new_tank()
+  var tank = embers_tank(1)
   if each(true, false) { tank.tap(spot(700, 300)) }
   before = copy tank.call
   tank.tap(Point { x: 420 * mm, y: -1 })
@@ -64,7 +61,7 @@ test "a tap above the water makes no call, and ends none" {
 }
 
 test "a tap where he already is just ends the last call" {
-  var tank = new_tank()
+  var tank = embers_tank(1)
   tank.tap(spot(435, 150))
   expect tank.call is not none
   tank.tap(spot(434, 136))
@@ -72,7 +69,7 @@ test "a tap where he already is just ends the last call" {
 }
 
 test "with an empty belly he's still short of a far spot when its five seconds are up" {
-  var tank = new_tank()
+  var tank = embers_tank(1)
   run(edit tank, 60 * second)
   while tank.father.at.x > 60 * mm or tank.father.air < 12 * second {
     tank.tap(spot(30, 190))
@@ -88,7 +85,7 @@ test "with an empty belly he's still short of a far spot when its five seconds a
 }
 
 test "he breaks off a call to breathe, and its time runs on" {
-  var tank = new_tank()
+  var tank = embers_tank(1)
   while not tank.father.needs_air() { run(edit tank, 1) }
   tank.tap(spot(450, 380))
   start = tank.time
@@ -105,11 +102,10 @@ test "he breaks off a call to breathe, and its time runs on" {
 test "led about through a whole brood, he comes unless he needs air, and never any faster" {
   set_time_limit(120s)
   gap = each(1, 20, 400)
-  roof = shelter_of(:gentle, [(:lily, 490)])
-  var tank = new_tank(), rng = random.new(gap), breaths = 0, stages = Set<Text>()
+  var tank = embers_tank(1), rng = random.new(gap), breaths = 0, stages = Set<Text>()
   while tank.time < 200 * second {
     tank.court()
-    if tank.father.is_hungry() and tank.water.flakes.is_empty() { tank.feed(roof) }
+    feed_if_wanted(edit tank, one_lily)
 
     // He gets a rest now and then, or he'd never have a raft.
     if tank.time / (20 * second) % 2 == 1 and rng.below(gap) == 0 {
@@ -117,7 +113,7 @@ test "led about through a whole brood, he comes unless he needs air, and never a
     }
 
     (before, is_called, carried) = (copy tank.father, tank.call is not none, tank.nest.carried())
-    tank.tick(roof)
+    tank.tick(one_lily)
     if before.needs_air() {
       expect tank.errand.job == :breathe
       if not tank.father.needs_air() { breaths += 1 }

@@ -27,17 +27,32 @@ pub fn family_after(hatches: [Int?], from: Family = Family()) -> Family {
   family
 }
 
-// Plays Ember's brood on Gentle, with one lily pad at 490 mm. She's brought in at the first chance
-// from `court_from` seconds on. A keeper who feeds does so whenever he's hungry and there's no
-// food.
-pub fn raised_under_a_lily(seed: Int, feeds: Bool = true, court_from: Int = 0) -> Tank {
-  roof = shelter_of(:gentle, [(:lily, 490)])
-  var tank = Tank(Family().father.traits, seed)
+pub fn embers_tank(seed: Int) -> Tank { Tank(Family().father.traits, seed) }
+
+// The keeper in these tests gives him a pinch whenever he's hungry and there's no food.
+pub fn wants_feeding(tank: Tank) -> Bool {
+  tank.father.is_hungry() and tank.water.flakes.is_empty()
+}
+
+pub fn feed_if_wanted(edit tank: Tank, shelter: Shelter) {
+  if wants_feeding(tank) { tank.feed(shelter) }
+}
+
+// Plays a tank to the end of its brood. If she hasn't come yet, she's brought in at the first chance
+// from `court_from` seconds on.
+pub fn raised(take tank: Tank, shelter: Shelter, feeds: Bool = true, court_from: Int = 0) -> Tank {
   while tank.stage() != :finished {
+    expect tank.time < 600 * second
     if tank.time >= court_from * second { tank.court() }
-    if feeds and tank.father.is_hungry() and tank.water.flakes.is_empty() { tank.feed(roof) }
-    tank.tick(roof)
+    if feeds { feed_if_wanted(edit tank, shelter) }
+    tank.tick(shelter)
   }
 
   tank
+}
+
+pub const one_lily = shelter_of(:gentle, [(:lily, 490)])
+
+pub fn raised_under_a_lily(seed: Int, feeds: Bool = true, court_from: Int = 0) -> Tank {
+  raised(embers_tank(seed), one_lily, feeds: feeds, court_from: court_from)
 }

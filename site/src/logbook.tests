@@ -1,6 +1,6 @@
 import json
 import ./family { Family }
-import ./helpers { raised_under_a_lily, shelter_of }
+import ./helpers { embers_tank, one_lily, raised_under_a_lily }
 import ./losses { Fall, Reason }
 import ./space { mm }
 
@@ -15,7 +15,7 @@ test "an entry says how many hatched, what each reason cost, and how often he wa
     else panic("the brood is over")
   expect entry.hatched == hatched and Reason.all.map(reason => entry.losses.cost(reason)) == costs
   expect entry.losses.while_hungry == while_hungry
-  expect entry.shelter == shelter_of(:gentle, [(:lily, 490)]) and not entry.has_shelter_changed
+  expect entry.shelter == one_lily and not entry.has_shelter_changed
   expect json.try_decode<Entry>(json.encode(entry)) == entry
 }
 
@@ -26,7 +26,7 @@ test "an entry counts both of the reasons that tie" {
 }
 
 test "a brood has no entry until its last egg has hatched or been lost" {
-  var tank = Tank(ember.traits, 1)
+  var tank = embers_tank(1)
   while tank.stage() != :finished {
     expect Entry.of(tank, ember, 1) is none
     tank.court()

@@ -1,6 +1,6 @@
 import ./advice { report }
 import ./family { Brood, Family }
-import ./helpers { shelter_of }
+import ./helpers { feed_if_wanted, one_lily, raised, shelter_of }
 import ./logbook { Entry }
 import ./losses { Fall, Reason }
 import ./shelter { Flow, Plant }
@@ -10,6 +10,7 @@ import ./traits { BubbleSize, Shape, Site }
 const fine_mound = Traits { size: :fine, site: :middle, shape: :mound }
 const huge_twins = Traits { size: :huge, site: :middle, shape: :twins }
 
+// He builds in bare, still water, whatever shelter the test then gives his brood.
 fn courted(inherited: Traits, seed: Int) -> Tank {
   var tank = Tank(inherited, seed)
   while not tank.can_court() { tank.tick(shelter_of(:off, [])) }
@@ -17,19 +18,9 @@ fn courted(inherited: Traits, seed: Int) -> Tank {
   tank
 }
 
-// Plays a whole brood. A keeper who feeds does so whenever he's hungry and there's no food.
-fn raised(inherited: Traits, arranged: Shelter, seed: Int, feeds: Bool) -> Tank {
-  var tank = courted(inherited, seed)
-  while tank.stage() != :finished and tank.time < 600 * second {
-    if feeds and tank.father.is_hungry() and tank.water.flakes.is_empty() { tank.feed(arranged) }
-    tank.tick(arranged)
-  }
-
-  tank
-}
-
 fn average_hatch(inherited: Traits, arranged: Shelter, feeds: Bool = true) -> Int {
-  [1, 2, 3].sum(seed => raised(inherited, arranged, seed, feeds).nest.census().hatched) / 3
+  tanks = [1, 2, 3].map(seed => raised(courted(inherited, seed), arranged, feeds: feeds))
+  tanks.sum(tank => tank.nest.census().hatched) / 3
 }
 
 test "the female won't come until there's half a raft" {
@@ -81,13 +72,12 @@ test "every fall from the nest is put down to a cause" {
 // This follows each egg from outside the tank, and takes its cause from the count of falls.
 test "an egg's last fall has the cause that was counted, and the place that it sank from" {
   set_time_limit(120s)
-  arranged = shelter_of(:gentle, [(:lily, 490)])
   var tank = courted(Traits { size: :large, site: :middle, shape: :mound }, 1)
   var seen = Set<Reason>()
   while tank.stage() != :finished {
     (before, counted) = (copy tank.nest.eggs, copy tank.falls)
-    if tank.father.is_hungry() and tank.water.flakes.is_empty() { tank.feed(arranged) }
-    tank.tick(arranged)
+    feed_if_wanted(edit tank, one_lily)
+    tank.tick(one_lily)
     causes = Cause.all.filter(cause => tank.falls.get(cause) != counted.get(cause))
     for i, egg in tank.nest.eggs {
       if egg.place is :sinking(at) and before.get(i)?.place is not some(:sinking(_)) {
@@ -161,10 +151,10 @@ test "he counts as hungry by his belly at the moment that an egg is lost, and on
 
 test "a brood's shelter leaves out the time before she's brought in and after it's over" {
   set_time_limit(120s)
-  (bare, roof) = (shelter_of(:gentle, []), shelter_of(:gentle, [(:lily, 490)]))
+  bare = shelter_of(:gentle, [])
   var tank = Tank(Traits { size: :huge, site: :middle, shape: :sheet }, 1)
   while tank.time < 120 * second or not tank.can_court() {
-    if tank.father.is_hungry() and tank.water.flakes.is_empty() { tank.feed(bare) }
+    feed_if_wanted(edit tank, bare)
     tank.tick(bare)
   }
 
@@ -177,16 +167,16 @@ test "a brood's shelter leaves out the time before she's brought in and after it
     } else if is_changed and elapsed >= 80 * second {
       shelter_of(:steady, [(:lily, 490)])
     } else {
-      roof
+      one_lily
     }
 
-    if tank.father.is_hungry() and tank.water.flakes.is_empty() { tank.feed(shelter) }
+    feed_if_wanted(edit tank, shelter)
     tank.tick(shelter)
   }
 
   expect tank.time_since_courting() is some(length) and 80 * second < length < 155 * second
   for _ in 0..180 * second { tank.tick(bare) }
-  expect tank.stints.longest() == roof and tank.stints.has_changed() == is_changed
+  expect tank.stints.longest() == one_lily and tank.stints.has_changed() == is_changed
 }
 
 test "every kind of father sees a brood to its end, under a keeper who acts at random" {
@@ -195,7 +185,8 @@ test "every kind of father sees a brood to its end, under a keeper who acts at r
   seed = Int(inherited.size) * 9 + Int(inherited.site) * 3 + Int(inherited.shape)
   var rng = random.new(seed)
   leaves = List.filled_by(rng.below(4), _ => (Plant.all[rng.below(3)], rng.below(900)))
-  tank = raised(inherited, shelter_of(Flow.all[rng.below(4)], leaves), seed, rng.chance(0.5))
+  arranged = shelter_of(Flow.all[rng.below(4)], leaves)
+  tank = raised(courted(inherited, seed), arranged, feeds: rng.chance(0.5))
   expect tank.stage() == :finished
   expect tank.nest.bubbles.all((_, bubble) => bubble.at.y.abs() < 100 * mm)
 }
@@ -246,13 +237,13 @@ test "the same tank, kept in the same way, hatches the same eggs as before" {
   calm = shelter_of(:gentle, [(:frogbit, 370), (:almond, 490)])
   roof = shelter_of(:steady, [(:lily, 375), (:lily, 605), (:almond, 490)])
   (inherited, arranged, feeds, hatched, ticks, falls) = each(
-    (large_mound, shelter_of(:gentle, [(:lily, 490)]), true, 13, 7808, [12, 6, 13, 49]),
+    (large_mound, one_lily, true, 13, 7808, [12, 6, 13, 49]),
     (large_mound, shelter_of(:off, [(:lily, 490)]), false, 3, 8188, [0, 0, 10, 53]),
     (huge_twins, roof, true, 25, 7879, [30, 5, 4, 0]),
     (fine_mound, calm, true, 21, 6730, [5, 0, 24, 34]),
   )
 
-  tank = raised(inherited, arranged, 1, feeds)
+  tank = raised(courted(inherited, 1), arranged, feeds: feeds)
   expect tank.nest.census().hatched == hatched and tank.time == ticks
   expect Cause.all.map(cause => tank.falls.get(cause) else 0) == falls
 }

@@ -1,12 +1,11 @@
 import json
 import test_tabs { BrowserTab, becomes_true, css, open_blank_tab, wait }
-import ../family { Family, Fish }
-import ../helpers { family_after, shelter_of }
+import ../family { Fish }
+import ../helpers { embers_tank, family_after, feed_if_wanted, one_lily, shelter_of, wants_feeding }
 import ../logbook { entry_of, logbook_of }
 import ../page_helpers { bring_in_the_female, egg_counts, father_shown, open_tank }
 import ../seeds { Seeds }
 import ../space { second }
-import ../tank { Tank }
 import ../traits { Traits }
 
 data FixedSeed { seed: Int }
@@ -82,21 +81,19 @@ fn run_ticks(tab: BrowserTab, ticks: Int) {
 
 // A second tank, from the same seed, says at which tick to press each button.
 fn keep_ember_under_a_lily(tab: BrowserTab, seed: Int) {
-  roof = shelter_of(:gentle, [(:lily, 490)])
-  var tank = Tank(Family().father.traits, seed), shown = 0
+  var tank = embers_tank(seed), shown = 0
   tab.click("Add Lily pad")
   while tank.stage() != :finished {
-    needs_food = tank.father.is_hungry() and tank.water.flakes.is_empty()
-    if tank.can_court() or needs_food {
+    if tank.can_court() or wants_feeding(tank) {
       run_ticks(tab, tank.time - shown)
       shown = tank.time
       if tank.can_court() { tab.click("Bring in the female") }
-      if needs_food { tab.click("Feed him a pinch") }
+      if wants_feeding(tank) { tab.click("Feed him a pinch") }
     }
 
     tank.court()
-    if needs_food { tank.feed(roof) }
-    tank.tick(roof)
+    feed_if_wanted(edit tank, one_lily)
+    tank.tick(one_lily)
   }
 
   run_ticks(tab, tank.time - shown - 1)
@@ -329,7 +326,7 @@ fn all_but_the_shelter(tab: BrowserTab) -> List<Text> {
 test "using an entry's shelter during a brood replaces the leaves and the filter, and nothing else" {
   set_time_limit(300s)
   tab = open_with([
-    entry_of([(:age, 490)], shelter: shelter_of(:gentle, [(:lily, 490)])),
+    entry_of([(:age, 490)], shelter: one_lily),
     entry_of([]),
   ])
   for _ in 0..3 { tab.click("Add Frogbit") }
