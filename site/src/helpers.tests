@@ -38,8 +38,8 @@ pub fn feed_if_wanted(edit tank: Tank, shelter: Shelter) {
   if wants_feeding(tank) { tank.feed(shelter) }
 }
 
-// Plays a tank to the end of its brood. If she hasn't come yet, she's brought in at the first chance
-// from `court_from` seconds on.
+// Plays a tank to the end of its brood. If she hasn't come yet, she's brought in at the first
+// chance from `court_from` seconds on.
 pub fn raised(take tank: Tank, shelter: Shelter, feeds: Bool = true, court_from: Int = 0) -> Tank {
   while tank.stage() != :finished {
     expect tank.time < 600 * second

@@ -1,16 +1,16 @@
 import json
 import test_tabs { BrowserTab, becomes_true, css, open_blank_tab, wait }
 import ./helpers { family_after, shelter_of }
-import ./page_helpers { bring_in_the_female, egg_counts, father_shown, gauge, open_tank }
+import ./page_helpers {
+  FixedSeed, bring_in_the_female, egg_counts, father_shown, gauge, open_tank, wait_for_last_egg,
+}
 
 with test_tabs
 
 // His belly lasts a minute, so its gauge drops below 95% just after three seconds.
 test "the tank keeps to the clock at any frame rate" {
   set_time_limit(300s)
-  tab = open_blank_tab()
-  tab.set_frame_rate(each(24, 50, 60, 120, 144))
-  tab.visit("/")
+  tab = open_tank(frame_rate: each(24, 50, 60, 120, 144))
   wait(2950ms)
   expect gauge(tab, "Belly") == "95%"
   wait(150ms)
@@ -64,7 +64,7 @@ test "fry that hatch here still count if the same father's brood fails in anothe
   bring_in_the_female(tab)
   wait(22s)
   tab.store(:local, "family", json.encode(family_after([0])))
-  while egg_counts(tab)[4] + tab.count(css(".beads .lost")) < 30 { wait(3s) }
+  wait_for_last_egg(tab)
   hatched = egg_counts(tab)[4]
   expect hatched > 0
   expect tab.texts(css(".prompt p"))[0].starts_with("{hatched} of 30 eggs hatched.")
@@ -142,10 +142,11 @@ test "the browser asks before a page with eggs is closed or left" {
   expect witness.browser_messages() == ["Leave site?"]
 }
 
-test "the browser doesn't ask once all thirty have hatched or been lost" {
+test "the browser doesn't ask once all thirty have hatched or been lost"
+    with Seeds = FixedSeed { seed: 109_134_328 } {
   set_time_limit(400s)
   tab = open_with_six_eggs()
-  while egg_counts(tab)[4] + tab.count(css(".beads .lost")) < 30 { wait(3s) }
+  wait_for_last_egg(tab)
 
   // This brood also shows that the lesson reaches the page. Nobody has fed him.
   expect tab.texts(css(".prompt p"))

@@ -1,9 +1,25 @@
-import test_tabs { BrowserTab, TestColor, becomes_true, css, open_tab }
+// Helpers for the tests that open the page.
+import test_tabs { BrowserTab, TestColor, becomes_true, css, open_blank_tab, wait }
+import ./seeds { Seeds }
 
-// At four frames a second the tank keeps to the clock, and a whole brood is quick to play.
-pub fn open_tank() -> BrowserTab {
-  tab = open_tab("/")
-  tab.set_frame_rate(4)
+// Without this as its Seeds, a test's luck depends on just how its tab was opened.
+pub data FixedSeed { seed: Int }
+
+pub FixedSeed is Seeds {
+  fn fresh(self) -> Int { @seed }
+}
+
+// At four frames a second the tank keeps to the clock, and a whole brood is quick to play. The tab
+// is set up before it visits the page, since a touch screen has to be there when the page loads.
+pub fn open_tank(frame_rate: Int = 4, on_a_phone: Bool = false) -> BrowserTab {
+  tab = open_blank_tab()
+  if on_a_phone {
+    tab.add_touch_screen()
+    tab.resize(390, 700)
+  }
+
+  tab.set_frame_rate(frame_rate)
+  tab.visit("/")
   tab
 }
 
@@ -35,6 +51,10 @@ pub fn bring_in_the_female(tab: BrowserTab) {
 // Reads the counts of eggs in the nest, in his mouth, sinking, on the bottom and hatched.
 pub fn egg_counts(tab: BrowserTab) -> List<Int> {
   tab.texts(css(".eggs dd")).map(text => text.to_int() else panic("a count is a number"))
+}
+
+pub fn wait_for_last_egg(tab: BrowserTab) {
+  while egg_counts(tab)[4] + tab.count(css(".beads .lost")) < 30 { wait(3s) }
 }
 
 pub fn gauge(tab: BrowserTab, label: Str) -> Text {

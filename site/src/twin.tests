@@ -1,31 +1,22 @@
 // Runs a Tank beside the page, from the same seed, so that a test knows what the page should show.
-import test_tabs { BrowserTab, open_blank_tab, wait }
-import ./family { Family }
-import ./page_helpers { pixels }
+// That test has to provide a FixedSeed as Seeds.
+import test_tabs { BrowserTab, wait }
+import ./helpers { embers_tank }
+import ./page_helpers { open_tank, pixels }
 import ./pose { Pose }
 import ./seeds { Seeds }
 import ./shelter { Shelter }
 import ./space { second }
 import ./tank { Tank }
 
-const seed = 0
 const frame_rate = 4
-
-// A test that opens a Twin has to provide this as Seeds.
-pub data KnownSeed {}
-
-pub KnownSeed is Seeds {
-  fn fresh(self) -> Int { seed }
-}
 
 // `scale` is the pixels in a millimeter.
 pub data Twin { tab: BrowserTab, scale: F64, tank: Tank, pose: Pose = Pose {} }
 
 pub fn Twin.new() -> Twin {
-  tab = open_blank_tab()
-  tab.set_frame_rate(frame_rate)
-  tab.visit("/")
-  Twin { tab, scale: pixels(tab, 1), tank: Tank(Family().father.traits, seed) }
+  tab = open_tank(frame_rate: frame_rate)
+  Twin { tab, scale: pixels(tab, 1), tank: embers_tank(Seeds.fresh()) }
 }
 
 // Lets at least one frame pass, and then more until the tank meets the condition.

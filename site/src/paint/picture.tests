@@ -3,11 +3,12 @@ import math { tau }
 import test_tabs { TestColor, css }
 import ../drips { swelling_time }
 import ../egg { Egg }
+import ../page_helpers { FixedSeed }
 import ../seeds { Seeds }
 import ../space { Point, mm, second, tank_depth, tank_width }
-import ../twin { KnownSeed, Twin }
+import ../twin { Twin }
 
-with test_tabs, Seeds = KnownSeed {}
+with test_tabs, Seeds = FixedSeed { seed: 0 }
 
 // Reads the picture at an offset in millimeters from a place in the tank.
 fn color_by(twin: Twin, at: Point, across: F64, down: F64) -> TestColor {

@@ -1,8 +1,8 @@
 import test_tabs { css }
 import ../egg { Place }
-import ../page_helpers { egg_counts }
+import ../page_helpers { FixedSeed, egg_counts }
 import ../seeds { Seeds }
-import ../twin { KnownSeed, Twin }
+import ../twin { Twin }
 
 table label_of(place: Place) -> Str {
   :in_nest(_)      => "In the nest"
@@ -12,7 +12,7 @@ table label_of(place: Place) -> Str {
   :hatched(_, _)   => "Hatched"
 }
 
-test "each egg is counted in the row for its place" with test_tabs, Seeds = KnownSeed {} {
+test "each egg is counted in the row for its place" with test_tabs, Seeds = FixedSeed { seed: 0 } {
   set_time_limit(1200s)
   var twin = Twin(), seen = Set<Text>()
   twin.court()

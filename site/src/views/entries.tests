@@ -1,18 +1,14 @@
 import json
-import test_tabs { BrowserTab, becomes_true, css, open_blank_tab, wait }
+import test_tabs { BrowserTab, becomes_true, css, wait }
 import ../family { Fish }
 import ../helpers { embers_tank, family_after, feed_if_wanted, one_lily, shelter_of, wants_feeding }
 import ../logbook { entry_of, logbook_of }
-import ../page_helpers { bring_in_the_female, egg_counts, father_shown, open_tank }
+import ../page_helpers {
+  FixedSeed, bring_in_the_female, egg_counts, father_shown, open_tank, wait_for_last_egg,
+}
 import ../seeds { Seeds }
 import ../space { second }
 import ../traits { Traits }
-
-data FixedSeed { seed: Int }
-
-FixedSeed is Seeds {
-  fn fresh(self) -> Int { @seed }
-}
 
 with test_tabs, Seeds = FixedSeed { seed: 1 }
 
@@ -80,8 +76,8 @@ fn run_ticks(tab: BrowserTab, ticks: Int) {
 }
 
 // A second tank, from the same seed, says at which tick to press each button.
-fn keep_ember_under_a_lily(tab: BrowserTab, seed: Int) {
-  var tank = embers_tank(seed), shown = 0
+fn keep_ember_under_a_lily(tab: BrowserTab) {
+  var tank = embers_tank(Seeds.fresh()), shown = 0
   tab.click("Add Lily pad")
   while tank.stage() != :finished {
     if tank.can_court() or wants_feeding(tank) {
@@ -103,9 +99,8 @@ fn keep_ember_under_a_lily(tab: BrowserTab, seed: Int) {
 
 test "a brood gets its entry as it ends, and has just that one after a reload" {
   set_time_limit(600s)
-  tab = open_blank_tab()
-  tab.visit("/")
-  keep_ember_under_a_lily(tab, 1)
+  tab = open_tank()
+  keep_ember_under_a_lily(tab)
   lesson = "The current cost 9 eggs. Frogbit to the left of the raft calms it."
   expect tab.texts(css(".prompt p")) == ["13 of 30 eggs hatched. {lesson}"]
   for _ in 0..2 {
@@ -135,10 +130,9 @@ fn prompt_heights(tab: BrowserTab) -> List<F64> {
 test "the longest lesson fits a phone, and doesn't move the tools"
     with Seeds = FixedSeed { seed: 3 } {
   set_time_limit(600s)
-  tab = open_blank_tab()
-  tab.visit("/")
+  tab = open_tank()
   heights = prompt_heights(tab)
-  keep_ember_under_a_lily(tab, 3)
+  keep_ember_under_a_lily(tab)
   lesson = "Missed catches cost 6 eggs. Mending and calls keep him from new eggs. A young, sheltered raft needs least mending, but even then a few may get past him."
   expect tab.texts(css(".prompt p")) == ["16 of 30 eggs hatched. {lesson}"]
   tab.focus("Use this shelter")
@@ -146,10 +140,6 @@ test "the longest lesson fits a phone, and doesn't move the tools"
 }
 
 fn hatch_counts(tab: BrowserTab) -> List<Text> { tab.texts(css(".entry .hatched")) }
-
-fn wait_for_last_egg(tab: BrowserTab) {
-  while egg_counts(tab)[4] + tab.count(css(".beads .lost")) < 30 { wait(3s) }
-}
 
 test "a smaller brood than another tab's gets its entry, and keeps it when the sons are given up" {
   set_time_limit(600s)
@@ -325,10 +315,7 @@ fn all_but_the_shelter(tab: BrowserTab) -> List<Text> {
 
 test "using an entry's shelter during a brood replaces the leaves and the filter, and nothing else" {
   set_time_limit(300s)
-  tab = open_with([
-    entry_of([(:age, 490)], shelter: one_lily),
-    entry_of([]),
-  ])
+  tab = open_with([entry_of([(:age, 490)], shelter: one_lily), entry_of([])])
   for _ in 0..3 { tab.click("Add Frogbit") }
   bring_in_the_female(tab)
   tab.click("Strong")

@@ -1,11 +1,11 @@
 import test_tabs { BrowserTab, css }
-import ../page_helpers { click_in_tank }
+import ../page_helpers { FixedSeed, click_in_tank }
 import ../seeds { Seeds }
 import ../shelter { Shelter }
 import ../space { Point, mm }
-import ../twin { KnownSeed, Twin }
+import ../twin { Twin }
 
-with test_tabs, Seeds = KnownSeed {}
+with test_tabs, Seeds = FixedSeed { seed: 0 }
 
 fn bar_of(tab: BrowserTab, job: Job) -> Int {
   style = tab.attribute(css(".mind li:nth-child({Int(job) + 1}) span"), "style") else ""

@@ -1,15 +1,14 @@
 import json
-import test_tabs { BrowserTab, TestColor, becomes_true, css, open_blank_tab, wait }
+import test_tabs { BrowserTab, TestColor, becomes_true, css, wait }
 import ../call { Call }
 import ../helpers { family_after }
 import ../logbook { entry_of, logbook_of }
-import ../page_helpers { click_in_tank, color_in_tank, open_tank, pixels, point_in_tank }
+import ../page_helpers { FixedSeed, click_in_tank, color_in_tank, open_tank, pixels, point_in_tank }
 import ../paint/ring
 import ../seeds { Seeds }
 import ../space { mm, tank_depth }
-import ../twin { KnownSeed }
 
-with test_tabs, Seeds = KnownSeed {}
+with test_tabs, Seeds = FixedSeed { seed: 0 }
 
 const come = "Come to the glass"
 
@@ -25,15 +24,8 @@ fn has_ring(tab: BrowserTab, x: Int, y: Int) -> Bool {
   )
 }
 
-fn open_at_four_frames() -> BrowserTab {
-  tab = open_blank_tab()
-  tab.set_frame_rate(4)
-  tab.visit("/")
-  tab
-}
-
 test "a click calls him, and the ring goes when he gets there" {
-  tab = open_at_four_frames()
+  tab = open_tank()
   expect tab.is_visible("Tap the water to call him over.")
   click_in_tank(tab, 700, 300)
   expect job(tab) == come
@@ -45,7 +37,7 @@ test "a click calls him, and the ring goes when he gets there" {
 }
 
 test "a second click moves the ring" {
-  tab = open_at_four_frames()
+  tab = open_tank()
   click_in_tank(tab, 700, 300)
   wait(500ms)
   expect has_ring(tab, 700, 300)
@@ -60,7 +52,7 @@ test "a second click moves the ring" {
 }
 
 test "a click on the sand calls him to the bottom there" {
-  tab = open_at_four_frames()
+  tab = open_tank()
   click_in_tank(tab, 200, 415)
   wait(1250ms)
   expect job(tab) == come and has_ring(tab, 200, 380)
@@ -69,7 +61,7 @@ test "a click on the sand calls him to the bottom there" {
 }
 
 test "the sand begins for a tap where it's drawn" {
-  tab = open_at_four_frames()
+  tab = open_tank()
   wait(250ms)
   for x in 25..900 by 50 {
     edge = List
@@ -127,21 +119,12 @@ test "he isn't called by a drag, the wheel or the other button" {
   expect job(tab) == come
 }
 
-fn open_on_a_phone() -> BrowserTab {
-  tab = open_blank_tab()
-  tab.add_touch_screen()
-  tab.resize(390, 700)
-  tab.set_frame_rate(4)
-  tab.visit("/")
-  tab
-}
-
 fn touch(tab: BrowserTab, x: Int, y: Int, finger: Int = 1) {
   tab.finger_down(css(".glass"), pixels(tab, x), pixels(tab, y + 100), finger: finger)
 }
 
 test "on a phone, a tap on the same part of the picture calls him to the same spot" {
-  tab = open_on_a_phone()
+  tab = open_tank(on_a_phone: true)
   tab.tap("Add Lily pad")
   for (x, y) in [(200, -5), (490, 10)] {
     touch(tab, x, y)
@@ -156,7 +139,7 @@ test "on a phone, a tap on the same part of the picture calls him to the same sp
 }
 
 test "on a phone, a swipe scrolls the page, and neither it nor two fingers call him" {
-  tab = open_on_a_phone()
+  tab = open_tank(on_a_phone: true)
   touch(tab, 200, 300)
   touch(tab, 700, 300, finger: 2)
   for finger in [1, 2] { tab.finger_up(finger: finger) }
@@ -185,7 +168,7 @@ fn tank_top(tab: BrowserTab) -> F64 { tab.bounding_box(css("#tank")).y }
 // A test's page doesn't coast, so here the finger lands just as a swipe back has moved it.
 test "the finger that stops a scroll doesn't call him, and a tap on a still page does at once" {
   set_time_limit(120s)
-  tab = open_on_a_phone()
+  tab = open_tank(on_a_phone: true)
   tab.resize(390, 800)
   tab.store(:local, "logbook", json.encode(logbook_of(List.filled(6, entry_of([])))))
   top = tank_top(tab)
@@ -222,7 +205,7 @@ fn is_as_before(tab: BrowserTab, was_called: Bool) -> Bool {
 test "turning the wheel while the mouse is down neither makes a call nor ends one" {
   set_time_limit(120s)
   was_called = each(false, true)
-  tab = open_at_four_frames()
+  tab = open_tank()
   tab.resize(1280, 700)
   top = tank_top(tab)
   if was_called { click_in_tank(tab, 850, 300) }
@@ -246,7 +229,7 @@ test "a click straight after a scroll calls him" {
 test "a finger that rests on the water while another drags a leaf neither makes a call nor ends one" {
   set_time_limit(120s)
   (was_called, lifts) = (each(false, true), each([1, 2], [2, 1]))
-  tab = open_on_a_phone()
+  tab = open_tank(on_a_phone: true)
   tab.tap("Add Lily pad")
   if was_called {
     touch(tab, 850, 300)
@@ -315,7 +298,7 @@ test "no press calls him during a scroll or a drag, whichever starts or ends fir
     else => (1, 1)
   }
 
-  tab = open_on_a_phone()
+  tab = open_tank(on_a_phone: true)
   tab.click("Add Lily pad")
   tab.focus("Add Frogbit")
   for part in 0..3 {
@@ -337,7 +320,7 @@ fn all_saved(tab: BrowserTab) -> List<(Text, Text?)> {
 }
 
 test "a call stays in its own tab, saves nothing, and goes at a reload" {
-  (tab, other) = (open_at_four_frames(), open_at_four_frames())
+  (tab, other) = (open_tank(), open_tank())
   tab.click("Add Lily pad")
   saved = all_saved(tab)
   click_in_tank(tab, 700, 300)
@@ -367,7 +350,7 @@ fn pointer_place(tab: BrowserTab) -> (F64, F64) {
 }
 
 test "the keys aim a pointer and call him there, and don't scroll the page" {
-  tab = open_at_four_frames()
+  tab = open_tank()
   tab.resize(1280, 700)
   top = tab.bounding_box(css("#tank")).y
   expect not tab.is_visible(css(".pointer"))
