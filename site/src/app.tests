@@ -1,8 +1,8 @@
-import json
 import test_tabs { BrowserTab, becomes_true, css, wait }
 import ./helpers { family_after }
 import ./page_helpers {
   bring_in_the_female, click_in_tank, color_in_tank, egg_counts, gauge, open_tank, pixels,
+  store_family,
 }
 import ./shelter { Plant }
 
@@ -226,7 +226,7 @@ test "the page fits any window, at each stage of the family" {
   tab = open_tank()
   for plant in Plant.all { tab.click("Add {plant.label}") }
   hatches: List<Int?> = each([none], [some(0)], [some(25), none], List.filled(12, some(30)))
-  tab.store(:local, "family", json.encode(family_after(hatches)))
+  store_family(tab, family_after(hatches))
   for width in [320, 390, 600, 960, 961, 1920] {
     tab.resize(width, 800)
     expect not tab.overflows_horizontally(css("html"))

@@ -2,7 +2,8 @@ import json
 import test_tabs { BrowserTab, becomes_true, css, open_blank_tab, wait }
 import ./helpers { family_after, shelter_of }
 import ./page_helpers {
-  FixedSeed, bring_in_the_female, egg_counts, father_shown, gauge, open_tank, wait_for_last_egg,
+  FixedSeed, bring_in_the_female, egg_counts, father_shown, gauge, is_stored, open_tank,
+  open_with_family, store_family, wait_for_last_egg,
 }
 
 with test_tabs
@@ -33,20 +34,19 @@ test "a tab that's behind doesn't put its brood down to the father who has since
   set_time_limit(400s)
   tab = open_tank()
   bring_in_the_female(tab)
-  newer = json.encode(family_after([25, none]))
-  tab.store(:local, "family", newer, is_heard: false)
+  newer = family_after([25, none])
+  store_family(tab, newer, is_heard: false)
   while father_shown(tab)[0] == "Ember" { wait(3s) }
-  expect tab.stored(:local, "family") == newer
+  expect is_stored(tab, newer)
   expect father_shown(tab) == ["Tamarind", "generation 2"] and tab.is_visible("Bring in the female")
 }
 
 test "a tab that's behind doesn't give up a brood that it hasn't shown" {
-  tab = open_tank()
-  tab.store(:local, "family", json.encode(family_after([0])))
-  newer = json.encode(family_after(each([30], [25, 30])))
-  tab.store(:local, "family", newer, is_heard: false)
+  tab = open_with_family(family_after([0]))
+  newer = family_after(each([30], [25, 30]))
+  store_family(tab, newer, is_heard: false)
   tab.click("Let him try again")
-  expect tab.stored(:local, "family") == newer and tab.is_visible("Meet his sons")
+  expect is_stored(tab, newer) and tab.is_visible("Meet his sons")
 }
 
 test "a tab that's behind doesn't take out the wrong leaf" {
@@ -63,7 +63,7 @@ test "fry that hatch here still count if the same father's brood fails in anothe
   tab.click("Add Lily pad")
   bring_in_the_female(tab)
   wait(22s)
-  tab.store(:local, "family", json.encode(family_after([0])))
+  store_family(tab, family_after([0]))
   wait_for_last_egg(tab)
   hatched = egg_counts(tab)[4]
   expect hatched > 0
@@ -84,7 +84,7 @@ test "he goes on tending his eggs, whatever another tab does with a brood of his
   set_time_limit(120s)
   tab = open_with_six_eggs()
   for hatched in [some(0), none, some(25), some(30), none] {
-    tab.store(:local, "family", json.encode(family_after([hatched])))
+    store_family(tab, family_after([hatched]))
     expect egg_counts(tab).sum() == 6
     expect tab.texts(css(".prompt > *"))
       == ["She's laying. He has to catch each egg and tuck it into a bubble."]
@@ -100,8 +100,7 @@ test "no other father is left with his eggs, even one who builds just as he does
 }
 
 test "a result that isn't this tank's says so" {
-  tab = open_tank()
-  tab.store(:local, "family", json.encode(family_after([25])))
+  tab = open_with_family(family_after([25]))
   expect tab.texts(css(".prompt p")) == ["In an earlier brood, 25 of 30 eggs hatched."]
 }
 
@@ -127,7 +126,7 @@ test "the browser asks while he's guarding, though another tab's brood is over" 
   set_time_limit(300s)
   tab = open_with_six_eggs()
   wait(20s)
-  tab.store(:local, "family", json.encode(family_after([25])))
+  store_family(tab, family_after([25]))
   expect egg_counts(tab).sum() == 30 and asks_at_reload(tab)
   expect egg_counts(tab).sum() == 0 and not asks_at_reload(tab)
 }
@@ -157,6 +156,6 @@ test "the browser doesn't ask once all thirty have hatched or been lost"
 test "the browser doesn't ask about eggs that went when another tab chose a son" {
   set_time_limit(120s)
   tab = open_with_six_eggs()
-  tab.store(:local, "family", json.encode(family_after([25, none])))
+  store_family(tab, family_after([25, none]))
   expect not asks_at_reload(tab)
 }

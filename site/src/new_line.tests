@@ -3,14 +3,21 @@ import json
 import test_tabs { BrowserTab, css, open_blank_tab, wait }
 import ./family { Family }
 import ./helpers { family_after }
-import ./logbook { entry_of, logbook_of }
-import ./page_helpers { bring_in_the_female, egg_counts, father_shown, open_tank }
+import ./logbook { entry_of }
+import ./page_helpers {
+  bring_in_the_female, egg_counts, father_shown, open_tank, open_with_family, store_family,
+  store_logbook,
+}
 
 with test_tabs
 
-// Gives the family as it's saved, with a father who has the first Ember's name and traits.
-fn with_another_ember(family: Family) -> Text {
-  json.encode(family).replace(json.encode(family.father), json.encode(Family().father))
+fn read_family(saved: Str) -> Family {
+  json.try_decode<Family>(saved) else panic("a family was saved")
+}
+
+// Gives the family with a father who has the first Ember's name and traits.
+fn with_another_ember(family: Family) -> Family {
+  read_family(json.encode(family).replace(json.encode(family.father), json.encode(Family().father)))
 }
 
 const eighth_generation = family_after([25, 25, 25, 25, 25, 25, 25, none])
@@ -35,6 +42,11 @@ fn saved_line(tab: BrowserTab) -> (Text, Text) {
   (tab.stored(:local, "family") else "", tab.stored(:local, "logbook") else "")
 }
 
+fn store_unheard(tab: BrowserTab, line: (Text, Text)) {
+  tab.store(:local, "family", line.0, is_heard: false)
+  tab.store(:local, "logbook", line.1, is_heard: false)
+}
+
 fn is_at_the_start(tab: BrowserTab) -> Bool {
   father_shown(tab) == ["Ember", "generation 1"]
     and egg_counts(tab).sum() == 0
@@ -44,8 +56,7 @@ fn is_at_the_start(tab: BrowserTab) -> Bool {
 
 test "a new line empties another tab's nest, though its father is just like the first Ember" {
   set_time_limit(600s)
-  first = open_tank()
-  first.store(:local, "family", with_another_ember(eighth_generation))
+  first = open_with_family(with_another_ember(eighth_generation))
   first.hide()
   second = open_tank()
   bring_in_the_female(second)
@@ -62,14 +73,11 @@ test "a new line empties another tab's nest, though its father is just like the 
 
 test "a tab that misses a new line gives it no entry and no sons, and ends with an empty nest" {
   set_time_limit(600s)
-  tab = open_tank()
-  family = each(with_another_ember(eighth_generation), json.encode(family_after([25, none])))
-  tab.store(:local, "family", family)
-  tab.store(:local, "logbook", json.encode(logbook_of([entry_of([])])))
+  tab = open_with_family(each(with_another_ember(eighth_generation), family_after([25, none])))
+  store_logbook(tab, [entry_of([])])
   bring_in_the_female(tab)
   new_line = new_line_after(tab)
-  tab.store(:local, "family", new_line.0, is_heard: false)
-  tab.store(:local, "logbook", new_line.1, is_heard: false)
+  store_unheard(tab, new_line)
   wait(22s)
   expect egg_counts(tab).sum() == 30
   while father_shown(tab)[1] != "generation 1" { wait(3s) }
@@ -77,9 +85,8 @@ test "a tab that misses a new line gives it no entry and no sons, and ends with 
 }
 
 // The keeper does the same in both lines, so their fathers, broods and sons are all just alike.
-fn played_again(saved: Str, hatches: [Int?]) -> Text {
-  start = json.try_decode<Family>(saved) else panic("the page saved a family")
-  json.encode(family_after(hatches, from: start))
+fn played_again(saved: Str, hatches: [Int?]) -> Family {
+  family_after(hatches, from: read_family(saved))
 }
 
 test "no choice about an old line's brood touches the new line's, however alike they are" {
@@ -90,24 +97,21 @@ test "no choice about an old line's brood touches the new line's, however alike 
     ([25, 0], ["Let him try again"]),
   )
 
-  tab = open_tank()
-  tab.store(:local, "family", json.encode(family_after(hatches)))
-  tab.store(:local, "logbook", json.encode(logbook_of([entry_of([])])))
+  tab = open_with_family(family_after(hatches))
+  store_logbook(tab, [entry_of([])])
   (family, logbook) = new_line_after(tab)
-  new_line = (played_again(family, hatches), logbook)
-  tab.store(:local, "family", new_line.0, is_heard: false)
-  tab.store(:local, "logbook", new_line.1, is_heard: false)
+  new_line = (json.encode(played_again(family, hatches)), logbook)
+  store_unheard(tab, new_line)
   for control in controls { tab.click(control) }
   expect saved_line(tab) == new_line and tab.count(css(".entry, dialog")) == 0
 }
 
 test "a question about an old line's sons goes when its tab learns of the new line" {
-  tab = open_tank()
-  tab.store(:local, "family", json.encode(family_after([25, 25])))
+  tab = open_with_family(family_after([25, 25]))
   (family, _) = new_line_after(tab)
   for control in ["Meet his sons", "Let Tamarind try again"] { tab.click(control) }
   expect tab.count(css("dialog")) == 2
-  tab.store(:local, "family", played_again(family, [25, 25]))
+  store_family(tab, played_again(family, [25, 25]))
   expect tab.count(css("dialog")) == 0
 }
 
@@ -115,11 +119,10 @@ test "a question about an old line's sons goes when its tab learns of the new li
 // outlast a crash between the two, or be written back by a tab whose brood ends at that moment.
 test "an old line's logbook that's still saved shows in no new line, and joins none" {
   set_time_limit(300s)
-  tab = open_tank()
-  tab.store(:local, "family", json.encode(family_after([25, none])))
-  tab.store(:local, "logbook", json.encode(logbook_of([entry_of([], generation: 7)])))
+  tab = open_with_family(family_after([25, none]))
+  store_logbook(tab, [entry_of([], generation: 7)])
   expect tab.count(css(".entry")) == 1
-  tab.store(:local, "family", new_line_after(tab).0)
+  store_family(tab, read_family(new_line_after(tab).0))
   expect is_at_the_start(tab)
   tab.reload()
   expect is_at_the_start(tab)
@@ -131,13 +134,12 @@ test "an old line's logbook that's still saved shows in no new line, and joins n
 
 test "a father's eggs don't pass to one just like him in another line or generation" {
   set_time_limit(120s)
-  tab = open_tank()
-  tab.store(:local, "family", json.encode(family_after([25, none])))
-  successor = each(with_another_ember(eighth_generation), new_line_after(tab).0)
-  tab.store(:local, "family", json.encode(Family()))
+  tab = open_with_family(family_after([25, none]))
+  successor = each(with_another_ember(eighth_generation), read_family(new_line_after(tab).0))
+  store_family(tab, Family())
   bring_in_the_female(tab)
   wait(5s)
   expect egg_counts(tab).sum() == 6
-  tab.store(:local, "family", successor)
+  store_family(tab, successor)
   expect egg_counts(tab).sum() == 0
 }

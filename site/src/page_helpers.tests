@@ -1,5 +1,8 @@
 // Helpers for the tests that open the page.
+import json
 import test_tabs { BrowserTab, TestColor, becomes_true, css, open_blank_tab, wait }
+import ./family { Family }
+import ./logbook { Entry, logbook_of }
 import ./seeds { Seeds }
 
 // Without this as its Seeds, a test's luck depends on just how its tab was opened.
@@ -20,6 +23,32 @@ pub fn open_tank(frame_rate: Int = 4, on_a_phone: Bool = false) -> BrowserTab {
 
   tab.set_frame_rate(frame_rate)
   tab.visit("/")
+  tab
+}
+
+// The page takes this for another tab's save. If it isn't heard, the tab is behind.
+pub fn store_family(tab: BrowserTab, family: Family, is_heard: Bool = true) {
+  tab.store(:local, "family", json.encode(family), is_heard: is_heard)
+}
+
+pub fn is_stored(tab: BrowserTab, family: Family) -> Bool {
+  tab.stored(:local, "family") == json.encode(family)
+}
+
+// The entries are given oldest first.
+pub fn store_logbook(tab: BrowserTab, entries: [Entry], is_heard: Bool = true) {
+  tab.store(:local, "logbook", json.encode(logbook_of(entries)), is_heard: is_heard)
+}
+
+pub fn open_with_family(family: Family) -> BrowserTab {
+  tab = open_tank()
+  store_family(tab, family)
+  tab
+}
+
+pub fn open_with_entries(entries: [Entry]) -> BrowserTab {
+  tab = open_tank()
+  store_logbook(tab, entries)
   tab
 }
 

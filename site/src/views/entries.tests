@@ -1,22 +1,16 @@
-import json
 import test_tabs { BrowserTab, becomes_true, css, wait }
 import ../family { Fish }
 import ../helpers { embers_tank, family_after, feed_if_wanted, one_lily, shelter_of, wants_feeding }
-import ../logbook { entry_of, logbook_of }
+import ../logbook { entry_of }
 import ../page_helpers {
-  FixedSeed, bring_in_the_female, egg_counts, father_shown, open_tank, wait_for_last_egg,
+  FixedSeed, bring_in_the_female, egg_counts, father_shown, open_tank, open_with_entries,
+  open_with_family, store_family, store_logbook, wait_for_last_egg,
 }
 import ../seeds { Seeds }
 import ../space { second }
 import ../traits { Traits }
 
 with test_tabs, Seeds = FixedSeed { seed: 1 }
-
-fn open_with(entries: [Entry]) -> BrowserTab {
-  tab = open_tank()
-  tab.store(:local, "logbook", json.encode(logbook_of(entries)))
-  tab
-}
 
 // Reads an entry's words, without its table of costs. The newest entry is at position 1.
 fn words(tab: BrowserTab, position: Int) -> List<Text> {
@@ -30,7 +24,7 @@ fn costs(tab: BrowserTab, position: Int) -> Text {
 test "an empty logbook says what it's for" {
   tab = open_tank()
   expect tab.count(css(".entry")) == 0 and tab.has_text(css(".logbook"), "how its eggs were lost")
-  tab.store(:local, "logbook", json.encode(logbook_of([entry_of([])])))
+  store_logbook(tab, [entry_of([])])
   expect tab.count(css(".entry")) == 1 and tab.count(css(".purpose")) == 0
 }
 
@@ -38,7 +32,7 @@ test "each entry shows its own father, losses, lesson and shelter, and the newes
   pico = Fish { name: "Pico", traits: Traits { size: :fine, site: :corner, shape: :twins } }
   falls = Reason.all.flat_map(reason => List.filled(Int(reason) + 1, (reason, 600)))
   shelter = shelter_of(:strong, [(:almond, 700), (:frogbit, 250)])
-  tab = open_with([
+  tab = open_with_entries([
     entry_of([]),
     entry_of(
       falls,
@@ -146,8 +140,8 @@ test "a smaller brood than another tab's gets its entry, and keeps it when the s
   tab = open_tank()
   tab.click("Add Lily pad")
   bring_in_the_female(tab)
-  tab.store(:local, "family", json.encode(family_after([25])))
-  tab.store(:local, "logbook", json.encode(logbook_of([entry_of(List.filled(5, (:age, 490)))])))
+  store_family(tab, family_after([25]))
+  store_logbook(tab, [entry_of(List.filled(5, (:age, 490)))])
   wait_for_last_egg(tab)
   listed = ["{egg_counts(tab)[4]} of 30 hatched", "25 of 30 hatched"]
   other = open_tank()
@@ -183,12 +177,11 @@ test "two broods that end alike in the same frame get an entry each" {
 
 test "a tab that's behind keeps the entries that it missed, and credits the father in its own tank" {
   set_time_limit(600s)
-  tab = open_tank()
-  tab.store(:local, "family", json.encode(family_after([25, none])))
+  tab = open_with_family(family_after([25, none]))
   tab.click("Add Lily pad")
   bring_in_the_female(tab)
-  tab.store(:local, "family", json.encode(family_after([25, 25, none])), is_heard: false)
-  tab.store(:local, "logbook", json.encode(logbook_of([entry_of([])])), is_heard: false)
+  store_family(tab, family_after([25, 25, none]), is_heard: false)
+  store_logbook(tab, [entry_of([])], is_heard: false)
   while father_shown(tab)[0] == "Tamarind" { wait(3s) }
   expect tab.texts(css(".entry h3"))
     == ["Tamarind generation 2, entry 2", "Ember generation 1, entry 1"]
@@ -263,9 +256,7 @@ test "a save from before lines were told apart keeps its entries, and its line g
   expect tab.count(css(".forebears tbody tr")) == 3
 }
 
-fn fill_logbook(tab: BrowserTab) {
-  tab.store(:local, "logbook", json.encode(logbook_of(List.filled(50, entry_of([])))))
-}
+fn fill_logbook(tab: BrowserTab) { store_logbook(tab, List.filled(50, entry_of([]))) }
 
 test "the fifty-first brood pushes out the first" {
   set_time_limit(600s)
@@ -315,7 +306,7 @@ fn all_but_the_shelter(tab: BrowserTab) -> List<Text> {
 
 test "using an entry's shelter during a brood replaces the leaves and the filter, and nothing else" {
   set_time_limit(300s)
-  tab = open_with([entry_of([(:age, 490)], shelter: one_lily), entry_of([])])
+  tab = open_with_entries([entry_of([(:age, 490)], shelter: one_lily), entry_of([])])
   for _ in 0..3 { tab.click("Add Frogbit") }
   bring_in_the_female(tab)
   tab.click("Strong")
@@ -338,7 +329,7 @@ test "using an entry's shelter during a brood replaces the leaves and the filter
 }
 
 test "a bare shelter clears the tank, even of leaves that this tab hasn't heard about" {
-  tab = open_with([entry_of([])])
+  tab = open_with_entries([entry_of([])])
   tab.store(:local, "shelter", old_shelter, is_heard: each(true, false))
   tab.click("Use this shelter")
   tab.reload()
@@ -346,7 +337,7 @@ test "a bare shelter clears the tank, even of leaves that this tab hasn't heard 
 }
 
 test "a hold on a leaf doesn't move another that an entry's shelter puts in its place" {
-  tab = open_with([entry_of([], shelter: shelter_of(:gentle, [(:lily, 300)]))])
+  tab = open_with_entries([entry_of([], shelter: shelter_of(:gentle, [(:lily, 300)]))])
   tab.click("Add Frogbit")
   tab.finger_down(css(".leaf [role=slider]"), 10.0, 30.0)
   tab.fire_event("Use this shelter", "click")
@@ -373,12 +364,12 @@ fn crowded_entries(count: Size) -> List<Entry> {
 
 test "a full logbook works by keyboard, and the focus stays with its entry when a newer one comes" {
   set_time_limit(300s)
-  tab = open_with(crowded_entries(50))
+  tab = open_with_entries(crowded_entries(50))
   tab.focus("Feed him a pinch")
   for _ in 0..3 { tab.press("tab") }
   tab.press("enter")
   expect tab.is_focused(use_button(3)) and leaf_places(tab)[0] == "Almond leaf 670"
-  tab.store(:local, "logbook", json.encode(logbook_of(crowded_entries(51))))
+  store_logbook(tab, crowded_entries(51))
   for _ in 0..46 { tab.press("tab") }
   tab.press("space")
   expect tab.is_focused(use_button(50)) and leaf_places(tab)[0] == "Almond leaf 210"
@@ -386,7 +377,7 @@ test "a full logbook works by keyboard, and the focus stays with its entry when 
 
 test "a full logbook fits any window" {
   set_time_limit(300s)
-  tab = open_with(crowded_entries(50))
+  tab = open_with_entries(crowded_entries(50))
 
   // An entry is only laid out if it's in sight or has the focus.
   tab.focus(use_button(1))

@@ -1,17 +1,14 @@
 import json
 import test_tabs { BrowserTab, TestColor, css, wait }
 import ../helpers { family_after }
-import ../logbook { entry_of, logbook_of }
-import ../page_helpers { bring_in_the_female, egg_counts, father_shown, open_tank }
+import ../logbook { entry_of }
+import ../page_helpers {
+  bring_in_the_female, egg_counts, father_shown, is_stored, open_tank, open_with_family,
+  store_family, store_logbook,
+}
 import ../traits { Site }
 
 with test_tabs
-
-fn open_after_hatching(hatched: Int) -> BrowserTab {
-  tab = open_tank()
-  tab.store(:local, "family", json.encode(family_after([hatched])))
-  tab
-}
 
 test "a whole brood is raised, and a son takes over an empty nest" {
   set_time_limit(300s)
@@ -39,7 +36,7 @@ test "a whole brood is raised, and a son takes over an empty nest" {
 }
 
 test "a reload keeps the family, the leaves and the filter" {
-  tab = open_after_hatching(25)
+  tab = open_with_family(family_after([25]))
   tab.click("Add Frogbit")
   tab.click("Steady")
   tab.reload()
@@ -53,7 +50,7 @@ test "a reload keeps the family, the leaves and the filter" {
 }
 
 test "closing the choice of sons leaves it open for later" {
-  tab = open_after_hatching(11)
+  tab = open_with_family(family_after([11]))
   tab.click("Meet his sons")
   tab.press("escape")
   tab.click("Meet his sons")
@@ -80,15 +77,14 @@ test "the question names the father, and says whether he has one son or more" {
     ([25, 25], "Give up Tamarind's sons?"),
   )
 
-  tab = open_tank()
-  tab.store(:local, "family", json.encode(family_after(hatches)))
+  tab = open_with_family(family_after(hatches))
   ask_to_try_again(tab)
   expect tab.is_visible(question)
 }
 
 test "declining keeps the same sons on offer, and accepting gives him an empty tank" {
   set_time_limit(120s)
-  tab = open_after_hatching(25)
+  tab = open_with_family(family_after([25]))
   wait(5s)
   saved = tab.stored(:local, "family")
   ask_to_try_again(tab)
@@ -104,11 +100,11 @@ test "declining keeps the same sons on offer, and accepting gives him an empty t
   tab.click("Give up")
   expect father_shown(tab) == ["Ember", "generation 1"] and tab.is_visible("Bring in the female")
   expect tab.name_of(css("#tank")) == "A gourami under a raft of 0 bubbles"
-  expect tab.stored(:local, "family") == json.encode(family_after([]))
+  expect is_stored(tab, family_after([]))
 }
 
 test "after declining, the keeper can ask again or choose a son" {
-  tab = open_after_hatching(25)
+  tab = open_with_family(family_after([25]))
   ask_to_try_again(tab)
   tab.press("escape")
   expect tab.is_focused("Let Ember try again")
@@ -119,7 +115,7 @@ test "after declining, the keeper can ask again or choose a son" {
 }
 
 test "pressing Enter twice doesn't give up his sons" {
-  tab = open_after_hatching(25)
+  tab = open_with_family(family_after([25]))
   tab.click("Meet his sons")
   tab.press_in("Let Ember try again", "enter")
   expect is_asking(tab)
@@ -131,7 +127,7 @@ test "a second Enter or Space on Meet his sons leaves every son on offer" {
   set_time_limit(120s)
   (hatched, sons) = each((25, three_sons), (10, ["Saffron"]))
   key = each("enter", "space")
-  tab = open_after_hatching(hatched)
+  tab = open_with_family(family_after([hatched]))
   tab.press_in("Meet his sons", key)
   tab.press(key)
   expect father_shown(tab) == ["Ember", "generation 1"] and tab.texts(css(".sons h3")) == sons
@@ -141,7 +137,7 @@ test "a second Enter or Space on Meet his sons leaves every son on offer" {
 }
 
 test "a keeper who tabs to a son's button raises him with one press" {
-  tab = open_after_hatching(25)
+  tab = open_with_family(family_after([25]))
   tab.press_in("Meet his sons", "enter")
   for _ in 0..2 { tab.press("tab") }
   expect tab.is_focused("Raise Pico")
@@ -153,16 +149,16 @@ test "a keeper who tabs to a son's button raises him with one press" {
 test "no control costs a son, a father or an entry, however often the keeper presses it" {
   set_time_limit(300s)
   keys: List<Text> = each(["enter", "enter", "space"], ["space", "space", "enter"])
-  tab = open_tank()
-  (family, logbook) = (json.encode(family_after([25, 25])), json.encode(logbook_of([entry_of([])])))
-  tab.store(:local, "family", family)
-  tab.store(:local, "logbook", logbook)
+  family = family_after([25, 25])
+  tab = open_with_family(family)
+  store_logbook(tab, [entry_of([])])
+  logbook = tab.stored(:local, "logbook")
   var dialogs = List<Text>(), stops = 0
   while not tab.is_focused("Use this shelter") {
     tab.press("tab")
     for key in keys {
       tab.press(key)
-      expect tab.stored(:local, "family") == family and tab.stored(:local, "logbook") == logbook
+      expect is_stored(tab, family) and tab.stored(:local, "logbook") == logbook
     }
 
     if tab.count(css("dialog")) > 0 {
@@ -178,16 +174,16 @@ test "no control costs a son, a father or an entry, however often the keeper pre
 }
 
 test "accepting doesn't give up a brood that another tab saved while the question was open" {
-  tab = open_after_hatching(5)
+  tab = open_with_family(family_after([5]))
   ask_to_try_again(tab)
-  larger = json.encode(family_after([25]))
-  tab.store(:local, "family", larger, is_heard: each(true, false))
+  larger = family_after([25])
+  store_family(tab, larger, is_heard: each(true, false))
   tab.click("Give up")
-  expect tab.stored(:local, "family") == larger and tab.texts(css(".sons h3")) == three_sons
+  expect is_stored(tab, larger) and tab.texts(css(".sons h3")) == three_sons
 }
 
 test "the question goes if another tab settles it, so it can't be taken for the next brood's" {
-  first = open_after_hatching(5)
+  first = open_with_family(family_after([5]))
   second = open_tank()
   for tab in [first, second] { ask_to_try_again(tab) }
   if each(true, false) {
@@ -206,10 +202,10 @@ fn first_raft(tab: BrowserTab) -> List<TestColor> {
 }
 
 test "the sons' portraits follow a better brood that ends while the keeper is choosing" {
-  tab = open_after_hatching(5)
+  tab = open_with_family(family_after([5]))
   tab.click("Meet his sons")
   before = first_raft(tab)
-  tab.store(:local, "family", json.encode(family_after([25])))
+  store_family(tab, family_after([25]))
   after = first_raft(tab)
   tab.reload()
   tab.click("Meet his sons")
@@ -239,13 +235,13 @@ test "a son's portrait shows where in the tank he builds" {
 }
 
 test "a father with no fry gets another try" {
-  tab = open_after_hatching(0)
+  tab = open_with_family(family_after([0]))
   tab.click("Let him try again")
   expect father_shown(tab) == ["Ember", "generation 1"] and tab.is_visible("Bring in the female")
 }
 
 test "when two tabs are choosing a son, both follow the first choice" {
-  first = open_after_hatching(25)
+  first = open_with_family(family_after([25]))
   second = open_tank()
   wait(5s)
   for tab in [first, second] { tab.click("Meet his sons") }
@@ -255,14 +251,14 @@ test "when two tabs are choosing a son, both follow the first choice" {
 }
 
 test "a tab that slept through a whole generation wakes with the new father in its tank" {
-  tab = open_after_hatching(25)
-  tab.store(:local, "family", json.encode(family_after([25, 5])))
+  tab = open_with_family(family_after([25]))
+  store_family(tab, family_after([25, 5]))
   expect father_shown(tab) == ["Tamarind", "generation 2"]
   expect tab.has_text(css(".father"), "Huge bubbles")
 }
 
 test "a son still takes over when nothing can be saved" {
-  tab = open_after_hatching(25)
+  tab = open_with_family(family_after([25]))
   tab.set_storage_full(true)
   tab.click("Meet his sons")
   tab.click("Raise Pico")
@@ -270,7 +266,7 @@ test "a son still takes over when nothing can be saved" {
 }
 
 test "starting a new line asks first" {
-  tab = open_after_hatching(25)
+  tab = open_with_family(family_after([25]))
   tab.click("Meet his sons")
   tab.click("Raise Pico")
   tab.click("Start a new line")

@@ -1,18 +1,11 @@
-import json
 import test_tabs { BrowserTab, css }
 import ../family { Fish }
 import ../helpers { shelter_of }
-import ../logbook { entry_of, logbook_of }
-import ../page_helpers { open_tank }
+import ../logbook { entry_of }
+import ../page_helpers { open_with_entries }
 import ../traits { Traits }
 
 with test_tabs
-
-fn open_with(entry: Entry) -> BrowserTab {
-  tab = open_tank()
-  tab.store(:local, "logbook", json.encode(logbook_of([entry])))
-  tab
-}
 
 // Reads the middle and the width of each such part of the picture, in the tank's millimeters.
 fn spans(tab: BrowserTab, part: Str) -> List<(Int, Int)> {
@@ -32,7 +25,7 @@ test "the picture has the entry's leaves, where he builds, and each mark where i
   pico = Fish { name: "Pico", traits: Traits { size: :fine, site: :corner, shape: :twins } }
   shelter = shelter_of(:off, [(:almond, 700), (:frogbit, 250), (:lily, 820)])
   falls = [(Reason.age, 894), (:drip, 590), (:missed, 700), (:current, 6), (:stale_water, 600)]
-  tab = open_with(entry_of(falls + [(:drip, 100)], father: pico, shelter: shelter))
+  tab = open_with_entries([entry_of(falls + [(:drip, 100)], father: pico, shelter: shelter)])
 
   // These leaves are in the tank now, and aren't the entry's.
   tab.click("Add Lily pad")
@@ -44,7 +37,7 @@ test "the picture has the entry's leaves, where he builds, and each mark where i
 }
 
 test "each reason has a shape of its own, which is the one beside its name" {
-  tab = open_with(entry_of(Reason.all.map(reason => (reason, 490))))
+  tab = open_with_entries([entry_of(Reason.all.map(reason => (reason, 490)))])
   shapes = Reason.all.map(reason => tab.attribute(css(".sketch .{reason.name}"), "d"))
   expect Set.of(shapes).size == 5
   for i, shape in shapes {
@@ -55,7 +48,9 @@ test "each reason has a shape of its own, which is the one beside its name" {
 test "thirty marks in one place are all in the picture, and none touches another" {
   set_time_limit(120s)
   spread = each(0, 3)
-  tab = open_with(entry_of(List.filled_by(30, i => (Reason.all[i % 5], 490 + i * spread))))
+  tab = open_with_entries([
+    entry_of(List.filled_by(30, i => (Reason.all[i % 5], 490 + i * spread))),
+  ])
   tab.resize(320, 800)
   (picture, marks) = (tab.bounding_box(css(".sketch")), tab.bounding_boxes(css(".mark")))
   expect marks.size == 30

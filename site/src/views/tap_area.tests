@@ -1,9 +1,11 @@
-import json
 import test_tabs { BrowserTab, TestColor, becomes_true, css, wait }
 import ../call { Call }
 import ../helpers { family_after }
-import ../logbook { entry_of, logbook_of }
-import ../page_helpers { FixedSeed, click_in_tank, color_in_tank, open_tank, pixels, point_in_tank }
+import ../logbook { entry_of }
+import ../page_helpers {
+  FixedSeed, click_in_tank, color_in_tank, open_tank, open_with_family, pixels, point_in_tank,
+  store_logbook,
+}
 import ../paint/ring
 import ../seeds { Seeds }
 import ../space { mm, tank_depth }
@@ -170,7 +172,7 @@ test "the finger that stops a scroll doesn't call him, and a tap on a still page
   set_time_limit(120s)
   tab = open_tank(on_a_phone: true)
   tab.resize(390, 800)
-  tab.store(:local, "logbook", json.encode(logbook_of(List.filled(6, entry_of([])))))
+  store_logbook(tab, List.filled(6, entry_of([])))
   top = tank_top(tab)
   tab.scroll_by("The water", 0.0, 400.0)
   wait(1s)
@@ -334,8 +336,7 @@ test "a call stays in its own tab, saves nothing, and goes at a reload" {
 }
 
 test "a new nest starts with no call" {
-  tab = open_tank()
-  tab.store(:local, "family", json.encode(family_after([0])))
+  tab = open_with_family(family_after([0]))
   click_in_tank(tab, 700, 300)
   expect job(tab) == come
   tab.click("Let him try again")
