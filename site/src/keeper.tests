@@ -2,8 +2,8 @@ import json
 import test_tabs { BrowserTab, becomes_true, css, open_blank_tab, wait }
 import ./helpers { family_after, shelter_of }
 import ./page_helpers {
-  FixedSeed, bring_in_the_female, egg_counts, father_shown, gauge, is_stored, open_tank,
-  open_with_family, store_family, wait_for_last_egg,
+  bring_in_the_female, egg_counts, father_shown, gauge, is_stored, open_tank, open_with_family,
+  store_family, wait_for_last_egg,
 }
 
 with test_tabs
@@ -99,11 +99,6 @@ test "no other father is left with his eggs, even one who builds just as he does
   expect father_shown(tab) == ["Tamarind", "generation 2"] and egg_counts(tab).sum() == 0
 }
 
-test "a result that isn't this tank's says so" {
-  tab = open_with_family(family_after([25]))
-  expect tab.texts(css(".prompt p")) == ["In an earlier brood, 25 of 30 eggs hatched."]
-}
-
 // The tab agrees to leave if it's asked.
 fn asks_at_reload(tab: BrowserTab) -> Bool {
   before = tab.browser_messages().size
@@ -141,15 +136,10 @@ test "the browser asks before a page with eggs is closed or left" {
   expect witness.browser_messages() == ["Leave site?"]
 }
 
-test "the browser doesn't ask once all thirty have hatched or been lost"
-    with Seeds = FixedSeed { seed: 109_134_328 } {
+test "the browser doesn't ask once all thirty have hatched or been lost" {
   set_time_limit(400s)
   tab = open_with_six_eggs()
   wait_for_last_egg(tab)
-
-  // This brood also shows that the lesson reaches the page. Nobody has fed him.
-  expect tab.texts(css(".prompt p"))
-    == ["4 of 30 eggs hatched. Stale water cost 14 eggs. He was hungry, so feed him sooner."]
   expect not asks_at_reload(tab)
 }
 

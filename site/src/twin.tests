@@ -1,7 +1,7 @@
 // Runs a Tank beside the page, from the same seed, so that a test knows what the page should show.
 // That test has to provide a FixedSeed as Seeds.
-import test_tabs { BrowserTab, wait }
-import ./helpers { embers_tank }
+import test_tabs { BrowserTab, css, wait }
+import ./helpers { embers_tank, feed_if_wanted, one_lily, wants_feeding }
 import ./page_helpers { open_tank, pixels }
 import ./pose { Pose }
 import ./seeds { Seeds }
@@ -47,4 +47,34 @@ pub fn Twin.court(edit self) {
 pub fn Twin.feed(edit self) {
   @tab.click("Feed him a pinch")
   @tank.feed(Shelter())
+}
+
+// Lets the page's tank run for exactly this many ticks, in as few frames as it can.
+pub fn run_ticks(tab: BrowserTab, ticks: Int) {
+  for (rate, frames) in [(4, ticks / 15), (second, ticks % 15)] {
+    tab.set_frame_rate(rate)
+    wait(1s * frames / rate)
+  }
+}
+
+// Plays `raised_under_a_lily` on the page. A second tank says at which tick to press each button.
+pub fn keep_ember_under_a_lily(tab: BrowserTab) {
+  var tank = embers_tank(Seeds.fresh()), shown = 0
+  tab.click("Add Lily pad")
+  while tank.stage() != :finished {
+    if tank.can_court() or wants_feeding(tank) {
+      run_ticks(tab, tank.time - shown)
+      shown = tank.time
+      if tank.can_court() { tab.click("Bring in the female") }
+      if wants_feeding(tank) { tab.click("Feed him a pinch") }
+    }
+
+    tank.court()
+    feed_if_wanted(edit tank, one_lily)
+    tank.tick(one_lily)
+  }
+
+  run_ticks(tab, tank.time - shown - 1)
+  expect tab.count(css(".entry")) == 0
+  run_ticks(tab, 1)
 }

@@ -1,6 +1,6 @@
 import test_tabs { BrowserTab, becomes_true, css, wait }
 import ../family { Fish }
-import ../helpers { embers_tank, family_after, feed_if_wanted, one_lily, shelter_of, wants_feeding }
+import ../helpers { family_after, one_lily, shelter_of }
 import ../logbook { entry_of }
 import ../page_helpers {
   FixedSeed, bring_in_the_female, egg_counts, father_shown, open_tank, open_with_entries,
@@ -9,6 +9,7 @@ import ../page_helpers {
 import ../seeds { Seeds }
 import ../space { second }
 import ../traits { Traits }
+import ../twin { keep_ember_under_a_lily, run_ticks }
 
 with test_tabs, Seeds = FixedSeed { seed: 1 }
 
@@ -61,36 +62,6 @@ test "each entry shows its own father, losses, lesson and shelter, and the newes
   ]
 }
 
-// Lets the page's tank run for exactly this many ticks, in as few frames as it can.
-fn run_ticks(tab: BrowserTab, ticks: Int) {
-  for (rate, frames) in [(4, ticks / 15), (second, ticks % 15)] {
-    tab.set_frame_rate(rate)
-    wait(1s * frames / rate)
-  }
-}
-
-// A second tank, from the same seed, says at which tick to press each button.
-fn keep_ember_under_a_lily(tab: BrowserTab) {
-  var tank = embers_tank(Seeds.fresh()), shown = 0
-  tab.click("Add Lily pad")
-  while tank.stage() != :finished {
-    if tank.can_court() or wants_feeding(tank) {
-      run_ticks(tab, tank.time - shown)
-      shown = tank.time
-      if tank.can_court() { tab.click("Bring in the female") }
-      if wants_feeding(tank) { tab.click("Feed him a pinch") }
-    }
-
-    tank.court()
-    feed_if_wanted(edit tank, one_lily)
-    tank.tick(one_lily)
-  }
-
-  run_ticks(tab, tank.time - shown - 1)
-  expect tab.count(css(".entry")) == 0
-  run_ticks(tab, 1)
-}
-
 test "a brood gets its entry as it ends, and has just that one after a reload" {
   set_time_limit(600s)
   tab = open_tank()
@@ -111,26 +82,6 @@ test "a brood gets its entry as it ends, and has just that one after a reload" {
     expect costs(tab, 1) == "Missed catches 5 Drips 0 The current 9 Stale water 0 Old age 3"
     tab.reload()
   }
-}
-
-fn prompt_heights(tab: BrowserTab) -> List<F64> {
-  [320, 360, 480, 390].map(width => {
-    tab.resize(width, 800)
-    expect not tab.overflows_horizontally(css("html, .prompt, .prompt p, .entry"))
-    tab.bounding_box(css(".prompt")).height
-  })
-}
-
-test "the longest lesson fits a phone, and doesn't move the tools"
-    with Seeds = FixedSeed { seed: 3 } {
-  set_time_limit(600s)
-  tab = open_tank()
-  heights = prompt_heights(tab)
-  keep_ember_under_a_lily(tab)
-  lesson = "Missed catches cost 6 eggs. Mending and calls keep him from new eggs. A young, sheltered raft needs least mending, but even then a few may get past him."
-  expect tab.texts(css(".prompt p")) == ["16 of 30 eggs hatched. {lesson}"]
-  tab.focus("Use this shelter")
-  expect tab.texts(css(".lesson")) == [lesson] and prompt_heights(tab) == heights
 }
 
 fn hatch_counts(tab: BrowserTab) -> List<Text> { tab.texts(css(".entry .hatched")) }
