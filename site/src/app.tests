@@ -1,7 +1,7 @@
 import test_tabs { becomes_true, css, wait }
 import ./helpers { family_after }
 import ./page_helpers {
-  bring_in_the_female, color_in_tank, egg_counts, gauge, open_tank, store_family,
+  bring_in_the_female, color_in_tank, egg_counts, flow_shown, gauge, open_tank, store_family,
 }
 import ./shelter { Plant }
 
@@ -33,7 +33,7 @@ test "the water goes stale and murky with the filter off, and clears when it's s
   expect gauge(tab, "Fresh water") == "50%"
   murky = color_in_tank(tab, 200, 340)
   tab.click("Strong")
-  expect tab.texts(css(".dial [aria-pressed=true]")) == ["Strong"]
+  expect flow_shown(tab) == ["Strong"]
   wait(35s)
   expect gauge(tab, "Fresh water") == "100%"
   expect color_in_tank(tab, 200, 340).b > murky.b

@@ -8,6 +8,7 @@ import ./page_helpers {
   bring_in_the_female, egg_counts, father_shown, open_tank, open_with_family, store_family,
   store_logbook,
 }
+import ./saves { open_old_save }
 
 with test_tabs
 
@@ -142,4 +143,34 @@ test "a father's eggs don't pass to one just like him in another line or generat
   expect egg_counts(tab).sum() == 6
   store_family(tab, successor)
   expect egg_counts(tab).sum() == 0
+}
+
+test "starting a new line asks first" {
+  tab = open_with_family(family_after([25]))
+  tab.click("Meet his sons")
+  tab.click("Raise Pico")
+  tab.click("Start a new line")
+  tab.click("Cancel")
+  expect father_shown(tab) == ["Pico", "generation 2"]
+  tab.click("Start a new line")
+  tab.click("Start again")
+  expect father_shown(tab) == ["Ember", "generation 1"] and tab.count(css(".forebears")) == 0
+}
+
+test "a new line empties the logbook in every tab, but only if the keeper agrees" {
+  set_time_limit(120s)
+  tab = open_old_save()
+  store_logbook(tab, List.filled(50, entry_of([])))
+  other = open_tank()
+  tab.click("Start a new line")
+  expect tab.is_visible(
+    "This forgets every father so far, any sons on offer, the logbook, and any eggs in the tank."
+  )
+
+  if each(true, false) { tab.click("Cancel") } else { tab.press("escape") }
+  expect tab.count(css(".entry")) == 50 and other.count(css(".entry")) == 50
+  start_again(tab)
+  expect tab.count(css(".entry")) == 0 and other.count(css(".entry")) == 0
+  other.reload()
+  expect other.is_visible(css(".purpose"))
 }

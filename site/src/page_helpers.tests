@@ -92,3 +92,17 @@ pub fn gauge(tab: BrowserTab, label: Str) -> Text {
 }
 
 pub fn father_shown(tab: BrowserTab) -> List<Text> { tab.texts(css(".father h2 > *")) }
+
+pub fn leaf_places(tab: BrowserTab) -> List<Text> {
+  List.filled_by(tab.count(css(".leaf")), i => {
+    handle = css(":nth-child({i + 1} of .leaf) [role=slider]")
+    "{tab.name_of(handle)} {tab.attribute(handle, "aria-valuenow") else panic("it has a place")}"
+  })
+}
+
+pub fn flow_shown(tab: BrowserTab) -> List<Text> { tab.texts(css(".dial [aria-pressed=true]")) }
+
+// Reads an entry's table of costs. The newest entry is at position 1.
+pub fn costs(tab: BrowserTab, position: Int) -> Text {
+  tab.texts(css(".entry:nth-child({position}) :is(dt, dd)")).join(" ")
+}

@@ -3,9 +3,10 @@ import ../family { Fish }
 import ../helpers { family_after, one_lily, shelter_of }
 import ../logbook { entry_of }
 import ../page_helpers {
-  FixedSeed, bring_in_the_female, egg_counts, father_shown, open_tank, open_with_entries,
-  open_with_family, store_family, store_logbook, wait_for_last_egg,
+  FixedSeed, bring_in_the_female, costs, egg_counts, father_shown, flow_shown, leaf_places,
+  open_tank, open_with_entries, open_with_family, store_family, store_logbook, wait_for_last_egg,
 }
+import ../saves { old_shelter, open_old_save }
 import ../seeds { Seeds }
 import ../space { second }
 import ../traits { Traits }
@@ -16,10 +17,6 @@ with test_tabs, Seeds = FixedSeed { seed: 1 }
 // Reads an entry's words, without its table of costs. The newest entry is at position 1.
 fn words(tab: BrowserTab, position: Int) -> List<Text> {
   tab.texts(css(".entry:nth-child({position}) :is(h3, b, p)"))
-}
-
-fn costs(tab: BrowserTab, position: Int) -> Text {
-  tab.texts(css(".entry:nth-child({position}) :is(dt, dd)")).join(" ")
 }
 
 test "an empty logbook says what it's for" {
@@ -138,81 +135,10 @@ test "a tab that's behind keeps the entries that it missed, and credits the fath
     == ["Tamarind generation 2, entry 2", "Ember generation 1, entry 1"]
 }
 
-// The page saved these before it had a logbook.
-const old_family = """
-  \{"forebears":[
-  \{"fish":\{"name":"Ember","traits":\{"size":"large","site":"middle","shape":"mound"}},"hatched":25},
-  \{"fish":\{"name":"Tamarind","traits":\{"size":"huge","site":"middle","shape":"twins"}},"hatched":25}
-  ],"father":\{"name":"Basil","traits":\{"size":"huge","site":"middle","shape":"sheet"}},
-  "brood":\{"hatched":25,"sons":[
-  \{"name":"Cinder","traits":\{"size":"large","site":"corner","shape":"sheet"}},
-  \{"name":"Otto","traits":\{"size":"huge","site":"filter","shape":"sheet"}},
-  \{"name":"Clove","traits":\{"size":"huge","site":"middle","shape":"twins"}}]}}
-  """
-
-const old_shelter =
-  `{"leaves":[{"plant":"lily","x":42000},{"plant":"lily","x":56000}],"flow":"steady"}`
-
-fn open_old_save() -> BrowserTab {
-  tab = open_tank()
-  tab.store(:local, "family", old_family)
-  tab.store(:local, "shelter", old_shelter)
-  tab.reload()
-  tab
-}
-
-fn leaf_places(tab: BrowserTab) -> List<Text> {
-  List.filled_by(tab.count(css(".leaf")), i => {
-    handle = css(":nth-child({i + 1} of .leaf) [role=slider]")
-    "{tab.name_of(handle)} {tab.attribute(handle, "aria-valuenow") else panic("it has a place")}"
-  })
-}
-
-test "a save from before the logbook opens whole, with an empty one" {
-  tab = open_old_save()
-  expect father_shown(tab) == ["Basil", "generation 3"]
-    and tab.count(css(".forebears tbody tr")) == 2
-  expect leaf_places(tab) == ["Lily pad 420", "Lily pad 560"]
-  expect tab.count(css(".entry")) == 0 and tab.is_visible(css(".purpose"))
-  tab.click("Meet his sons")
-  expect tab.texts(css(".sons h3")) == ["Cinder", "Otto", "Clove"]
-}
-
-// The page saved this before it told one line from another.
-const old_logbook = """
-  \{"entries":[
-  \{"father":\{"name":"Basil","traits":\{"size":"huge","site":"middle","shape":"sheet"}},
-  "generation":3,"hatched":28,
-  "losses":\{"falls":[\{"reason":"missed","x":49000},\{"reason":"drip","x":52000}],"while_hungry":0},
-  "shelter":\{"leaves":[\{"plant":"lily","x":42000}],"flow":"steady"},"has_shelter_changed":false},
-  \{"father":\{"name":"Ember","traits":\{"size":"large","site":"middle","shape":"mound"}},
-  "generation":1,"hatched":30,"losses":\{"falls":[],"while_hungry":0},
-  "shelter":\{"leaves":[],"flow":"gentle"},"has_shelter_changed":true}
-  ],"written":2}
-  """
-
-test "a save from before lines were told apart keeps its entries, and its line goes on" {
-  tab = open_old_save()
-  tab.store(:local, "logbook", old_logbook)
-  tab.reload()
-  titles: List<Text> = ["Basil generation 3, entry 2", "Ember generation 1, entry 1"]
-  expect tab.texts(css(".entry h3")) == titles
-  expect costs(tab, 1) == "Missed catches 1 Drips 1 The current 0 Stale water 0 Old age 0"
-  expect tab.texts(css(".lesson")) == [
-    "Missed catches cost 1 egg. Mending and calls keep him from new eggs. A young, sheltered raft needs least mending, but even then a few may get past him.",
-  ]
-  for control in ["Meet his sons", "Raise Otto"] { tab.click(control) }
-  tab.reload()
-  expect father_shown(tab) == ["Otto", "generation 4"] and tab.texts(css(".entry h3")) == titles
-  expect tab.count(css(".forebears tbody tr")) == 3
-}
-
-fn fill_logbook(tab: BrowserTab) { store_logbook(tab, List.filled(50, entry_of([]))) }
-
 test "the fifty-first brood pushes out the first" {
   set_time_limit(600s)
   tab = open_old_save()
-  fill_logbook(tab)
+  store_logbook(tab, List.filled(50, entry_of([])))
   for control in ["Meet his sons", "Raise Clove"] { tab.click(control) }
   bring_in_the_female(tab)
   wait_for_last_egg(tab)
@@ -221,34 +147,7 @@ test "the fifty-first brood pushes out the first" {
   expect titles[49] == "Ember generation 1, entry 2"
 }
 
-test "a new line empties the logbook in every tab, but only if the keeper agrees" {
-  set_time_limit(120s)
-  tab = open_old_save()
-  fill_logbook(tab)
-  other = open_tank()
-  tab.click("Start a new line")
-  expect tab.is_visible(
-    "This forgets every father so far, any sons on offer, the logbook, and any eggs in the tank."
-  )
-
-  if each(true, false) { tab.click("Cancel") } else { tab.press("escape") }
-  expect tab.count(css(".entry")) == 50 and other.count(css(".entry")) == 50
-  for control in ["Start a new line", "Start again"] { tab.click(control) }
-  expect tab.count(css(".entry")) == 0 and other.count(css(".entry")) == 0
-  other.reload()
-  expect other.is_visible(css(".purpose"))
-}
-
-test "a damaged logbook opens empty, and costs the family nothing" {
-  tab = open_old_save()
-  tab.store(:local, "logbook", `{"entries": [7]}`)
-  tab.reload()
-  expect father_shown(tab) == ["Basil", "generation 3"] and tab.is_visible(css(".purpose"))
-}
-
 fn use_button(position: Int) -> Text { css(".entry:nth-child({position}) button") }
-
-fn flow_shown(tab: BrowserTab) -> List<Text> { tab.texts(css(".dial [aria-pressed=true]")) }
 
 // Reads all that's shown of the brood, the family and the logbook.
 fn all_but_the_shelter(tab: BrowserTab) -> List<Text> {

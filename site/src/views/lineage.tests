@@ -35,20 +35,6 @@ test "a whole brood is raised, and a son takes over an empty nest" {
     == ["Ember", "Large", "One tight mound in the middle", "1", "{hatched}"]
 }
 
-test "a reload keeps the family, the leaves and the filter" {
-  tab = open_with_family(family_after([25]))
-  tab.click("Add Frogbit")
-  tab.click("Steady")
-  tab.reload()
-  tab.click("Meet his sons")
-  tab.click("Raise Tamarind")
-  tab.reload()
-  expect father_shown(tab) == ["Tamarind", "generation 2"]
-  expect tab.has_text(css(".father"), "Huge bubbles that hold 4 eggs each")
-  expect tab.is_visible("Take out Frogbit")
-  expect tab.texts(css(".dial [aria-pressed=true]")) == ["Steady"]
-}
-
 test "closing the choice of sons leaves it open for later" {
   tab = open_with_family(family_after([11]))
   tab.click("Meet his sons")
@@ -263,24 +249,4 @@ test "a son still takes over when nothing can be saved" {
   tab.click("Meet his sons")
   tab.click("Raise Pico")
   expect father_shown(tab) == ["Pico", "generation 2"]
-}
-
-test "starting a new line asks first" {
-  tab = open_with_family(family_after([25]))
-  tab.click("Meet his sons")
-  tab.click("Raise Pico")
-  tab.click("Start a new line")
-  tab.click("Cancel")
-  expect father_shown(tab) == ["Pico", "generation 2"]
-  tab.click("Start a new line")
-  tab.click("Start again")
-  expect father_shown(tab) == ["Ember", "generation 1"] and tab.count(css(".forebears")) == 0
-}
-
-test "a damaged save gives a new tank" {
-  tab = open_tank()
-  tab.store(:local, "family", `{"father": 7}`)
-  tab.store(:local, "shelter", `{"leaves": [{"plant": "lily", "x": -5}]}`)
-  tab.reload()
-  expect father_shown(tab) == ["Ember", "generation 1"] and tab.count(css(".leaf")) == 0
 }
