@@ -9,6 +9,12 @@ test "more fry give the keeper more sons to choose from" {
   expect sons_of(family_after([30])).map(son => son.traits.size) == [:medium, :large, :huge]
 }
 
+test "the names come round again" {
+  family = family_after(List.filled(7, some(25)))
+  expect family.generation() == 7
+  expect sons_of(family).map(son => son.name) == ["Wick", "Ember", "Saffron"]
+}
+
 test "a father whose bubbles can't get finer or larger still has three different sons" {
   size = each(BubbleSize.fine, BubbleSize.huge)
   father = Fish { name: "Ember", traits: Traits { size, site: :middle, shape: :mound } }

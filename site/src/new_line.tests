@@ -5,8 +5,8 @@ import ./family { Family }
 import ./helpers { family_after }
 import ./logbook { entry_of }
 import ./page_helpers {
-  bring_in_the_female, egg_counts, father_shown, open_tank, open_with_family, store_family,
-  store_logbook,
+  bring_in_the_female, egg_counts, father_shown, flow_shown, leaf_places, open_tank,
+  open_with_family, store_family, store_logbook,
 }
 import ./saves { open_old_save }
 
@@ -173,4 +173,13 @@ test "a new line empties the logbook in every tab, but only if the keeper agrees
   expect tab.count(css(".entry")) == 0 and other.count(css(".entry")) == 0
   other.reload()
   expect other.is_visible(css(".purpose"))
+}
+
+test "the leaves and the filter outlast a new line" {
+  tab = open_with_family(family_after([25, none]))
+  for control in ["Add Lily pad", "Add Frogbit", "Strong"] { tab.click(control) }
+  start_again(tab)
+  tab.reload()
+  expect father_shown(tab) == ["Ember", "generation 1"]
+  expect leaf_places(tab) == ["Lily pad 490", "Frogbit 250"] and flow_shown(tab) == ["Strong"]
 }

@@ -2,7 +2,10 @@
 // afresh.
 import test_tabs { BrowserTab, css }
 import ./helpers { family_after }
-import ./page_helpers { costs, father_shown, flow_shown, leaf_places, open_tank, open_with_family }
+import ./logbook { entry_of }
+import ./page_helpers {
+  costs, father_shown, flow_shown, leaf_places, open_tank, open_with_family, store_logbook,
+}
 
 with test_tabs
 
@@ -88,6 +91,18 @@ test "a damaged save gives a new tank" {
   tab.store(:local, "shelter", `{"leaves": [{"plant": "lily", "x": -5}]}`)
   tab.reload()
   expect father_shown(tab) == ["Ember", "generation 1"] and tab.count(css(".leaf")) == 0
+}
+
+test "a damaged family starts afresh without a word, and costs the logbook and the leaves nothing" {
+  tab = open_with_family(family_after([25, 25, none]))
+  store_logbook(tab, [entry_of([]), entry_of([], generation: 2)])
+  tab.click("Add Lily pad")
+  expect father_shown(tab)[1] == "generation 3" and tab.count(css(".forebears")) == 1
+  tab.store(:local, "family", `{"father": 7}`)
+  tab.reload()
+  expect father_shown(tab) == ["Ember", "generation 1"]
+  expect tab.count(css(".forebears, dialog")) == 0
+  expect tab.count(css(".entry")) == 2 and leaf_places(tab) == ["Lily pad 490"]
 }
 
 test "a damaged logbook opens empty, and costs the family nothing" {

@@ -16,6 +16,11 @@ test "frogbit calms the water downstream, and not upstream" {
   expect [0, 180, 450, 720].map(x => shelter.current_at(x * mm)) == [100, 90, 15, 60]
 }
 
+test "a second frogbit calms what the first has left of the current" {
+  rows: List<List<(Plant, Int)>> = [[], [(:frogbit, 370)], [(:frogbit, 370), (:frogbit, 395)]]
+  expect rows.map(leaves => shelter_of(:strong, leaves).current_at(450 * mm)) == [75, 15, 3]
+}
+
 test "only a lily pad is a roof, and only an almond leaf steeps the water" {
   shelter = shelter_of(:off, [(:lily, 200), (:almond, 600)])
   expect [275, 276, 600].map(x => shelter.is_roofed(x * mm)) == [true, false, false]

@@ -279,3 +279,11 @@ test "the flake that he eats is the one that goes" {
   expect tank.father.at.reaches(Point { x: eaten })
   expect tank.water.flakes.map(flake => flake.at.x) == places and places.size == 4
 }
+
+test "a pinch lands in the middle of the tank, or on the open water that's nearest to it" {
+  (arranged, places) =
+    each((Shelter(), [406, 428, 450, 472, 494]), (one_lily, [367, 389, 411, 433, 455]))
+  var tank = Tank(huge_twins, 1)
+  tank.feed(arranged)
+  expect tank.water.flakes.map(flake => flake.at) == places.map(x => Point { x: x * mm })
+}

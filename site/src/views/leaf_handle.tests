@@ -42,6 +42,20 @@ test "the keys move a leaf and take it out" {
   expect tab.count(handle("frogbit")) == 0
 }
 
+test "Up and Down move a leaf too, as does a key with Alt held, and Backspace takes it out" {
+  tab = open_tank()
+  tab.click("Add Lily pad")
+  expect leaf_place(tab, "lily") == "490"
+  tab.focus(handle("lily"))
+  for (key, place) in [("up", "500"), ("up", "510"), ("down", "500"), ("alt+left", "490")] {
+    tab.press(key)
+    expect leaf_place(tab, "lily") == place
+  }
+
+  tab.press("backspace")
+  expect tab.count(css(".leaf")) == 0 and tab.has_text(css(".tray"), "0 of 3 afloat")
+}
+
 test "holding Delete takes out just the one leaf" {
   tab = open_tank()
   for plant in Plant.all { tab.click("Add {plant.label}") }

@@ -3,8 +3,8 @@ import ../call { Call }
 import ../helpers { family_after }
 import ../logbook { entry_of }
 import ../page_helpers {
-  FixedSeed, click_in_tank, color_in_tank, open_tank, open_with_family, pixels, point_in_tank,
-  store_logbook,
+  FixedSeed, click_in_tank, color_in_tank, leaf_places, open_tank, open_with_family, pixels,
+  point_in_tank, store_logbook,
 }
 import ../paint/ring
 import ../seeds { Seeds }
@@ -93,6 +93,15 @@ test "he isn't called by a click above the water, or by anything done to a leaf"
   expect job(tab) == "Blow bubbles" and tab.count(css(".leaf")) == 0
   click_in_tank(tab, 700, 2)
   expect job(tab) == come
+}
+
+test "the 48 mm of water below a leaf are part of the leaf, and a click below those calls him" {
+  tab = open_tank()
+  tab.click("Add Lily pad")
+  for (y, chosen) in [(20, "Blow bubbles"), (46, "Blow bubbles"), (50, come)] {
+    click_in_tank(tab, 490, y)
+    expect job(tab) == chosen and leaf_places(tab) == ["Lily pad 490"]
+  }
 }
 
 test "he isn't called by a drag, the wheel or the other button" {
