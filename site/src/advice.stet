@@ -1,6 +1,6 @@
 // What the page tells the keeper.
 import ./family { Brood }
-import ./raft { Cause }
+import ./losses { PopReason }
 import ./shelter { Flow }
 import ./space { second }
 import ./tank { Tank, clutch }
@@ -50,14 +50,13 @@ pub fn report(brood: Brood, tank: Tank) -> Text {
 }
 
 // Names whatever has dropped the most eggs.
-fn blame(falls: Map<Cause, Int>) -> Text {
-  cause = falls.keys().max_by(cause => falls[cause]) else return ""
-  cure = if cause == :stale_water { " {cause.reason.cure}" } else { "" }
+fn blame(falls: Map<PopReason, Int>) -> Text {
+  reason = falls.keys().max_by(reason => falls[reason]) else return ""
+  cure = if reason == :stale_water { " {reason.cure}" } else { "" }
   all = falls.values().sum().with_noun("fall", "falls")
-  "{cause.reason.label} caused {falls[cause]} of {all}.{cure}"
+  "{reason.label} caused {falls[reason]} of {all}.{cure}"
 }
 
 expect blame(Map()) == ""
 
-expect blame(Map.of_pairs([(Cause.age, 2), (Cause.drip, 9), (Cause.current, 3)]))
-  == "Drips caused 9 of 14 falls."
+expect blame(Map.of_pairs([(:age, 2), (:drip, 9), (:current, 3)])) == "Drips caused 9 of 14 falls."

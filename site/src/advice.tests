@@ -5,13 +5,13 @@ import ./space { Point, mm }
 const cure = "A stronger filter and fewer leftovers keep it fresh."
 
 test "the cure comes only when stale water is the chief cause" {
-  expect blame(Map.of_pairs([(Cause.stale_water, 37), (:current, 14), (:age, 9), (:drip, 2)]))
+  expect blame(Map.of_pairs([(:stale_water, 37), (:current, 14), (:age, 9), (:drip, 2)]))
     == "Stale water caused 37 of 62 falls. {cure}"
-  expect blame(Map.of_pairs([(Cause.drip, 9), (:stale_water, 5)])) == "Drips caused 9 of 14 falls."
+  expect blame(Map.of_pairs([(:drip, 9), (:stale_water, 5)])) == "Drips caused 9 of 14 falls."
 }
 
 test "in a tie, the cure goes with the cause that's named" {
-  (first, last) = each((Cause.stale_water, Cause.drip), (Cause.drip, Cause.stale_water))
+  (first, last): (PopReason, PopReason) = each((:stale_water, :drip), (:drip, :stale_water))
   line = blame(Map.of_pairs([(first, 4), (last, 4)]))
   expect line is "Drips caused 4 of 8 falls." or line == "Stale water caused 4 of 8 falls. {cure}"
 }

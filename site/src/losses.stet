@@ -9,6 +9,9 @@ pub table Reason | label: Str       | cure: Str {
   age            | "Old age"        | "An almond leaf makes bubbles last."
 }
 
+// Why a bubble popped. Its eggs have been caught already, so that's never a missed catch.
+pub type PopReason = Reason where it != :missed
+
 // Why an egg began to sink, and how far across the tank it was. Being laid is its first fall, so
 // one that's lost without ever having been in a bubble is a missed catch.
 pub data Fall is Json { reason: Reason, x: Int }

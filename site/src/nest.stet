@@ -1,7 +1,7 @@
 // The raft and its eggs. Only this file can move an egg or remove a bubble, so the claims on Nest
 // hold whatever the father, the water and the keeper do.
 import ./egg { Egg, incubation, moves_unaided }
-import ./losses { Fall, Reason }
+import ./losses { Fall, PopReason }
 import ./space { Point, second }
 import ./traits { BubbleSize }
 
@@ -62,7 +62,7 @@ pub fn Nest.move_bubble(edit self, id: Int, to: Point) {
 }
 
 // Wears a bubble's film. If that pops it, this returns the number of eggs that it dropped.
-pub fn Nest.wear(edit self, id: Int, amount: Int, reason: Reason) -> Int? {
+pub fn Nest.wear(edit self, id: Int, amount: Int, reason: PopReason) -> Int? {
   // The eggs of a popped bubble sink from where it was, and no others are touched.
   claim @eggs.size == old @eggs.size
   claim every i, egg in old @eggs {

@@ -1,21 +1,13 @@
 // How bubbles float, cling, age and pop.
 import ./egg_rules { has_just_fallen }
-import ./losses { Fall, Reason }
+import ./losses { Fall, PopReason }
 import ./nest { Nest }
 import ./shelter { Shelter }
 import ./space { Point, mm, second, tank_width }
 import ./traits { BubbleSize }
 import ./water { Water, harmless_staleness }
 
-// What pops a bubble, and the reason that its eggs are lost if they never get into another.
-pub table Cause | reason: Reason {
-  age           | :age
-  current       | :current
-  drip          | :drip
-  stale_water   | :stale_water
-}
-
-pub data Pop { at: Point, cause: Cause, eggs: Int }
+pub data Pop { at: Point, reason: PopReason, eggs: Int }
 
 const rising_speed = 70 * mm / second
 const natural_wear = 100
@@ -108,13 +100,13 @@ fn lift(at: Point, radius: Int, shelter: Shelter) -> Int {
 
 // Returns how much film a bubble at x loses in a tick, and what takes the most of it. `staleness`
 // is a percentage.
-pub fn wear_at(x: Int, size: BubbleSize, shelter: Shelter, staleness: Int) -> (Int, Cause) {
+pub fn wear_at(x: Int, size: BubbleSize, shelter: Shelter, staleness: Int) -> (Int, PopReason) {
   claim if x <= tank_width { result.0 > 0 }
 
   by_current = shelter.current_at(x) * size.drag * 2
   by_water = max(staleness - harmless_staleness, 0) * 8
   total = natural_wear + by_current + by_water
-  cause: Cause = if max(by_current, by_water) <= natural_wear {
+  reason: PopReason = if max(by_current, by_water) <= natural_wear {
     :age
   } else if by_current > by_water {
     :current
@@ -122,7 +114,7 @@ pub fn wear_at(x: Int, size: BubbleSize, shelter: Shelter, staleness: Int) -> (I
     :stale_water
   }
 
-  (if shelter.is_steeped(x) { total * 2 / 3 } else { total }, cause)
+  (if shelter.is_steeped(x) { total * 2 / 3 } else { total }, reason)
 }
 
 pub proof fn water_warns_of_its_wear(water: Water, x: Int, size: BubbleSize, shelter: Shelter) {
@@ -145,8 +137,7 @@ pub fn age(edit nest: Nest, shelter: Shelter, staleness: Int) -> List<Pop> {
   claim every i, egg in old nest.eggs {
     if egg.place is :in_nest(id) and not nest.bubbles.has(id) {
       x = (old nest).bubbles[id].at.x
-      nest.eggs[i].last_fall
-        == Fall { reason: wear_at(x, nest.size, shelter, staleness).1.reason, x }
+      nest.eggs[i].last_fall == Fall { reason: wear_at(x, nest.size, shelter, staleness).1, x }
     }
   }
 
@@ -162,9 +153,9 @@ pub fn age(edit nest: Nest, shelter: Shelter, staleness: Int) -> List<Pop> {
       }
     }
 
-    (amount, cause) = wear_at(bubble.at.x, nest.size, shelter, staleness)
-    if nest.wear(id, amount, cause.reason) is some(eggs) {
-      pops.push(Pop { at: bubble.at, cause, eggs })
+    (amount, reason) = wear_at(bubble.at.x, nest.size, shelter, staleness)
+    if nest.wear(id, amount, reason) is some(eggs) {
+      pops.push(Pop { at: bubble.at, reason, eggs })
     }
   }
 
@@ -194,7 +185,7 @@ pub fn splash(edit nest: Nest, shelter: Shelter, x: Int) -> List<Pop> {
     is_hit = (bubble.at.x - x).abs() <= nest.size.radius + nest.size.splash
     if not is_hit or shelter.is_roofed(bubble.at.x) { continue }
     if nest.wear(id, bubble.film, :drip) is some(eggs) {
-      pops.push(Pop { at: bubble.at, cause: :drip, eggs })
+      pops.push(Pop { at: bubble.at, reason: :drip, eggs })
     }
   }
 

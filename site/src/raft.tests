@@ -14,12 +14,12 @@ fn floated(places: [Int], shelter: Shelter) -> List<Int> {
 }
 
 // Returns how many seconds a bubble in the middle of the tank lasts, and what pops it.
-fn life_of(size: BubbleSize, shelter: Shelter, staleness: Int = 0) -> (Int, Cause) {
+fn life_of(size: BubbleSize, shelter: Shelter, staleness: Int = 0) -> (Int, PopReason) {
   var raft = raft_of(size, [450]), ticks = 0
   loop {
     ticks += 1
     pops = age(edit raft, shelter, staleness)
-    if pops is [pop] { return (ticks / second, pop.cause) }
+    if pops is [pop] { return (ticks / second, pop.reason) }
   }
 }
 

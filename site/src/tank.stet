@@ -5,9 +5,9 @@ import ./drips { Drip }
 import ./egg_rules { is_brooded, is_newly_laid, may_become }
 import ./father { Father, climbing_speed }
 import ./jobs { Errand, Job }
-import ./losses { Losses }
+import ./losses { Losses, PopReason }
 import ./nest { Bubble, Nest, fresh_film, is_caught, is_tucked, mouthful }
-import ./raft { Cause, Pop, has_thinned, only_dropped }
+import ./raft { Pop, has_thinned, only_dropped }
 import ./shelter { Shelter }
 import ./space { Point, mm, second, tank_width }
 import ./stints { Stints }
@@ -35,8 +35,8 @@ pub type Tank {
   pub readonly drips: List<Drip> = [],
   pub readonly ripples: List<Ripple> = [],
   pub readonly time: Int = 0,
-  // How many eggs have fallen from the nest, for each cause.
-  pub readonly falls: Map<Cause, Int> = Map(),
+  // How many eggs have fallen from the nest, for each reason.
+  pub readonly falls: Map<PopReason, Int> = Map(),
   // These run from when she's brought in until the brood is over.
   pub readonly stints: Stints = Stints(),
   lost_while_hungry: Int = 0,
@@ -367,7 +367,7 @@ fn Tank.weather_raft(edit self, shelter: Shelter) {
 
 fn Tank.record(edit self, pop: Pop) {
   @stir(:pop, pop.at)
-  if pop.eggs > 0 { @falls.get_or_insert(pop.cause, 0) += pop.eggs }
+  if pop.eggs > 0 { @falls.get_or_insert(pop.reason, 0) += pop.eggs }
 }
 
 fn Tank.stir(edit self, kind: Disturbance, at: Point) {

@@ -69,21 +69,29 @@ test "every fall from the nest is put down to a cause" {
   expect tank.falls[:drip] > seen / 2
 }
 
-// This follows each egg from outside the tank, and takes its cause from the count of falls.
+// The counts are in the order of Reason. No fall from the nest is a missed catch, so the first
+// is 0.
+fn falls_by_reason(tank: Tank) -> List<Int> {
+  Reason.all.map(reason => tank.falls.get(reason) else 0)
+}
+
+// This follows each egg from outside the tank, and takes its reason from the count of falls.
 test "an egg's last fall has the cause that was counted, and the place that it sank from" {
   set_time_limit(120s)
   var tank = courted(Traits { size: :large, site: :middle, shape: :mound }, 1)
   var seen = Set<Reason>()
   while tank.stage() != :finished {
-    (before, counted) = (copy tank.nest.eggs, copy tank.falls)
+    (before, counted) = (copy tank.nest.eggs, falls_by_reason(tank))
     feed_if_wanted(edit tank, one_lily)
     tank.tick(one_lily)
-    causes = Cause.all.filter(cause => tank.falls.get(cause) != counted.get(cause))
+    counts = falls_by_reason(tank)
+    risen = Reason.all.filter(reason => counts[Int(reason)] != counted[Int(reason)])
     for i, egg in tank.nest.eggs {
       if egg.place is :sinking(at) and before.get(i)?.place is not some(:sinking(_)) {
-        names = if i < before.size { causes.map(cause => cause.name) } else { ["missed"] }
-        expect names.has(egg.last_fall.reason.name) and egg.last_fall.x == at.x
-        seen.add(egg.last_fall.reason)
+        reason = egg.last_fall.reason
+        expect if i < before.size { risen.has(reason) } else { reason == :missed }
+        expect egg.last_fall.x == at.x
+        seen.add(reason)
       } else {
         expect egg.last_fall == before[i].last_fall
       }
@@ -230,22 +238,22 @@ test "called away, he keeps the two eggs in his mouth, and leaves a third to be 
   expect tank.losses().falls == [Fall { reason: :drip, x: 420 * mm }]
 }
 
-// These were recorded before the page warned of any loss. Falls are listed in the order of Cause.
+// These were recorded before the page warned of any loss.
 test "the same tank, kept in the same way, hatches the same eggs as before" {
   set_time_limit(120s)
   large_mound = Traits { size: :large, site: :middle, shape: :mound }
   calm = shelter_of(:gentle, [(:frogbit, 370), (:almond, 490)])
   roof = shelter_of(:steady, [(:lily, 375), (:lily, 605), (:almond, 490)])
   (inherited, arranged, feeds, hatched, ticks, falls) = each(
-    (large_mound, one_lily, true, 13, 7808, [12, 6, 13, 49]),
-    (large_mound, shelter_of(:off, [(:lily, 490)]), false, 3, 8188, [0, 0, 10, 53]),
-    (huge_twins, roof, true, 25, 7879, [30, 5, 4, 0]),
-    (fine_mound, calm, true, 21, 6730, [5, 0, 24, 34]),
+    (large_mound, one_lily, true, 13, 7808, [0, 13, 6, 49, 12]),
+    (large_mound, shelter_of(:off, [(:lily, 490)]), false, 3, 8188, [0, 10, 0, 53, 0]),
+    (huge_twins, roof, true, 25, 7879, [0, 4, 5, 0, 30]),
+    (fine_mound, calm, true, 21, 6730, [0, 24, 0, 34, 5]),
   )
 
   tank = raised(courted(inherited, 1), arranged, feeds: feeds)
   expect tank.nest.census().hatched == hatched and tank.time == ticks
-  expect Cause.all.map(cause => tank.falls.get(cause) else 0) == falls
+  expect falls_by_reason(tank) == falls
 }
 
 test "his bubbles wear faster than in a new tank's water just while the water warns of it" {
