@@ -19,7 +19,7 @@ pub fn advise(tank: Tank, flow: Flow) -> Text {
     return "He's hungry, and slowing down. Feed him at the next lull."
   }
 
-  if tank.water.is_stale() {
+  if tank.water.is_stale_enough_for_advice() {
     return match flow {
       :off | :gentle => "The water is stale. Turn the filter up, or feed him less."
       :steady | :strong =>

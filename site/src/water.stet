@@ -32,8 +32,11 @@ pub fn Water.wears_bubbles(self) -> Bool {
   @staleness() > harmless_staleness
 }
 
-pub fn Water.is_stale(self) -> Bool { @staleness() > settled_staleness(:gentle) }
+// The advice waits for staler water than the gauge does. A tank starts on Gentle, and any that's
+// left there comes to wear bubbles, so advice about that would crowd out all the rest for good.
+pub fn Water.is_stale_enough_for_advice(self) -> Bool { @staleness() > settled_staleness(:gentle) }
 
+// With no leftovers, the water settles at this percentage.
 table settled_staleness(flow: Flow) -> Int {
   :off    => 100
   :gentle => 55

@@ -7,7 +7,7 @@ test "each setting of the filter settles at its own staleness" {
   var water = Water()
   pass(edit water, flow, 120)
   expect water.staleness() == staleness
-  expect water.is_stale() == (flow == :off)
+  expect water.is_stale_enough_for_advice() == (flow == :off)
 }
 
 test "uneaten food floats, sinks, and then fouls the water" {
@@ -16,7 +16,7 @@ test "uneaten food floats, sinks, and then fouls the water" {
   pass(edit water, :steady, 5)
   expect water.flakes.map(flake => flake.at.y) == [0, 0, 0, 0, 0]
   pass(edit water, :steady, 15)
-  expect water.flakes.all(flake => flake.at.y > 0) and not water.is_stale()
+  expect water.flakes.all(flake => flake.at.y > 0) and not water.is_stale_enough_for_advice()
   pass(edit water, :steady, 7)
 
   // Five flakes add 30 points to the settled 30, and the filter has cleared nearly 7 of them.
