@@ -83,11 +83,14 @@ pub fn Tank.losses(self) -> Losses {
 
 pub fn Tank.raft_percent(self) -> Int { min(@nest.bubbles.size * 100 / @traits.size.raft, 100) }
 
-// The nest numbers its bubbles as he blows them, so this counts those that have popped too.
-pub fn Tank.has_blown_half_a_raft(self) -> Bool { 2 * @nest.next_id >= @traits.size.raft }
+fn Tank.is_half_a_raft(self, bubbles: Int) -> Bool { 2 * bubbles >= @traits.size.raft }
 
-// The female wants to see half a raft.
-pub fn Tank.can_court(self) -> Bool { @courted_at is none and @raft_percent() >= 50 }
+pub fn Tank.has_half_a_raft(self) -> Bool { @is_half_a_raft(@nest.bubbles.size) }
+
+// The nest numbers its bubbles as he blows them, so this counts those that have popped too.
+pub fn Tank.has_blown_half_a_raft(self) -> Bool { @is_half_a_raft(@nest.next_id) }
+
+pub fn Tank.can_court(self) -> Bool { @courted_at is none and @has_half_a_raft() }
 
 pub fn Tank.court(edit self) {
   claim identical(self, Tank { ..old self, courted_at: @courted_at })

@@ -3,12 +3,15 @@ import ../keeper
 
 pub view Gauges() {
   live father = keeper.tank.father
-  live raft = keeper.tank.raft_percent()
 
   <dl class="gauges">
     <Gauge label="Air" percent={@father.air_percent()} is_low={@father.needs_air()}/>
     <Gauge label="Belly" percent={@father.belly_percent()} is_low={@father.is_hungry()}/>
-    <Gauge label="Raft" percent={@raft} is_low={@raft < 50}/>
+    <Gauge
+      label="Raft"
+      percent={keeper.tank.raft_percent()}
+      is_low={not keeper.tank.has_half_a_raft()}
+    />
     <Gauge
       label="Fresh water"
       percent={100 - keeper.tank.water.staleness()}

@@ -1,4 +1,4 @@
-import test_tabs { BrowserTab, css, wait }
+import test_tabs { BrowserTab, becomes_true, css, wait }
 import ../page_helpers { gauge, open_tank }
 
 with test_tabs
@@ -37,5 +37,16 @@ test "the warning comes at 59% and goes at 60%" {
     tab.click(filter)
     while gauge(tab, "Fresh water") != reading { wait(250ms) }
     expect warns_of_water(tab) == warns
+  }
+}
+
+test "the raft's gauge is low until he has half of one, which is when she'll come" {
+  set_time_limit(120s)
+  tab = open_tank()
+  tab.click("Add Lily pad")
+  for (reading, is_low) in [("46%", true), ("50%", false)] {
+    expect becomes_true(1m, () => gauge(tab, "Raft") == reading)
+    expect tab.texts(css(".low dt")).has("Raft") == is_low
+    expect tab.is_disabled("Bring in the female") == is_low
   }
 }
