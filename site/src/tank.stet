@@ -2,17 +2,17 @@
 import random { Rng }
 import ./call { Call }
 import ./drips { Drip }
-import ./egg_rules { is_brooded, is_newly_laid, may_become }
-import ./father { Father, climbing_speed }
+import ./father { Father }
 import ./jobs { Errand, Job }
 import ./losses { Losses, PopReason }
-import ./nest { Bubble, Nest, fresh_film, is_caught, is_tucked, mouthful }
+import ./nest { Bubble, Nest, fresh_film, is_caught, is_tucked }
 import ./raft { Pop, has_thinned, only_dropped }
 import ./shelter { Shelter }
 import ./space { Point, mm, second, tank_width }
 import ./stints { Stints }
+import ./tick_rules
 import ./traits { Traits }
-import ./water { Flake, Water, after_drifting }
+import ./water { Water }
 
 pub const clutch = 30
 const eggs_in_a_batch = 6
@@ -39,8 +39,8 @@ pub type Tank {
   pub readonly falls: Map<PopReason, Int> = Map(),
   // These run from when she's brought in until the brood is over.
   pub readonly stints: Stints = Stints(),
-  lost_while_hungry: Int = 0,
-  courted_at: Int? = none,
+  pub readonly lost_while_hungry: Int = 0,
+  pub readonly courted_at: Int? = none,
   next_spot: Int,
   rng: Rng,
 }
@@ -149,76 +149,18 @@ pub fn Tank.next_errand(self) -> Errand {
   jobs.choose(@father, @errands(), @post())
 }
 
+// These claims are rules that the keeper relies on, and tick_rules.stet spells them out.
 pub fn Tank.tick(edit self, shelter: Shelter) {
-  // No egg vanishes, and none stays up or comes back up unless he reaches it.
-  claim @nest.eggs.size >= old @nest.eggs.size
-  claim every i, egg in old @nest.eggs {
-    may_become(egg, @nest.eggs[i], old @father.at, old @nest, @nest)
-  }
-
-  // She lays one egg at a time, only once she's been brought in, and never more than her clutch.
-  claim if @nest.eggs.size > old @nest.eggs.size {
-    @nest.eggs.size == old @nest.eggs.size + 1
-      and @nest.eggs.size <= clutch
-      and old @courted_at is not none
-      and is_newly_laid(@nest.eggs[old @nest.eggs.size])
-  }
-
-  // Time alone never brings her in, or changes how he builds.
-  claim @courted_at == old @courted_at and @traits == old @traits
-
-  // An egg counts as lost while he's hungry just if his belly is under 30% as its time runs out.
-  claim @lost_while_hungry
-    == old @lost_while_hungry
-      + if @father.belly_percent() < 30 { @nest.lost() - old @nest.lost() } else { 0 }
-
-  // No shelter is timed before she's brought in, or after the brood is over.
-  claim old @is_brooding() or identical(@stints, old @stints)
-
-  // Every bubble ages, however it's sheltered.
-  claim has_thinned(old @nest, @nest, 1)
-
-  // When he needs air he goes up for it, whatever else is happening.
-  claim if old @father.needs_air() {
-    @errand.job == :breathe and @father.at.y == max(old @father.at.y - climbing_speed, 0)
-  }
-
-  // Every tick costs him air, unless he takes a good breath at the surface. Since his air never
-  // runs out, he has to keep coming up.
-  claim @father.air < old @father.air or (@father.at.y == 0 and @father.air >= 12 * second)
-
-  // With air to spare, he takes the errand with the most appeal, and gets on with it.
-  claim old @father.needs_air() or is_best_of(old @errands(), @errand, old @father.at)
-  claim old @father.needs_air() or carries_out(old self, self)
-
-  // With air to spare he answers a call, by swimming as he always does, with the same mouthful.
-  claim (@errand.job == :come) == (old @call is not none and not old @father.needs_air())
-  claim if @errand.job == :come and old @call is some(call) {
-    @father == old @father.after_swimming(call.at)
-  }
-
-  claim old @call is none or every i, egg in old @nest.eggs {
-    if egg.place == :in_mouth { @nest.eggs[i] == egg }
-  }
-
-  // A call ends just when he's in reach or its time is up, and time alone never makes one.
-  claim @call
-    == if old @call is some(call) and call.ticks_left > 1 and not @father.at.reaches(call.at) {
-      some(Call { at: call.at, ticks_left: call.ticks_left - 1 })
-    } else {
-      none
-    }
-
-  // The flake that he eats is the one that goes. Any other only goes by sinking to the bottom.
-  claim @water.flakes == after_drifting(uneaten(old self, self))
-
-  // That's the job that the page said was on his mind.
-  claim @errand.job == old @next_errand().job
-
-  // He never idles while there's an egg to save and room for it in his mouth.
-  claim if @errand.job == :watch and old @nest.carried() < mouthful {
-    every egg in old @nest.eggs { egg.loose_at() is none }
-  }
+  claim tick_rules.eggs_need_his_help(old self, self)
+  claim tick_rules.she_lays_in_turn(old self, self)
+  claim tick_rules.bubbles_age(old self, self)
+  claim tick_rules.breathing_comes_first(old self, self)
+  claim tick_rules.he_does_the_best_errand(old self, self)
+  claim tick_rules.he_answers_a_call(old self, self)
+  claim tick_rules.a_call_ends_on_time(old self, self)
+  claim tick_rules.flakes_are_eaten_or_sink(old self, self)
+  claim tick_rules.the_records_are_true(old self, self)
+  claim @traits == old @traits
 
   lost_before = @nest.lost()
   if @is_brooding() { @stints.tick(shelter) }
@@ -226,57 +168,21 @@ pub fn Tank.tick(edit self, shelter: Shelter) {
   @ripples.retain(ripple => @time - ripple.time < second)
   @move_father(shelter)
   @age_call()
-  prove old @father.needs_air() or carries_out(old self, self)
   @nest.age_eggs(shelter.flow.strength / 3)
   @weather_raft(shelter)
-  prove old @father.needs_air() or carries_out(old self, self)
   @water.tick(shelter.flow)
   @spawn()
   if @father.is_hungry() { @lost_while_hungry += @nest.lost() - lost_before }
 }
 
-spec fn is_best_of(errands: [Errand], chosen: Errand, from: Point) -> Bool {
-  opaque
-
-  if errands.is_empty() { return chosen.job == :watch }
-  errands.has(chosen) and every other in errands { other.appeal(from) <= chosen.appeal(from) }
-}
-
-// He swims toward his errand until it's in reach and his mouth is free, and then the job gets done.
-spec fn carries_out(before: Tank, after: Tank) -> Bool {
-  errand = after.errand
-  swims = after.father == before.father.after_swimming(errand.at)
-  if not before.father.is_ready() or not before.father.at.reaches(errand.at) { return swims }
-  match errand.job {
-    :catch_egg | :rescue_egg => after.nest.eggs.get(errand.subject)?.place == :in_mouth
-    :tuck_egg => any i, egg in before.nest.eggs {
-      now = after.nest.eggs[i]
-      egg.place == :in_mouth
-        and (now.place == :in_nest(errand.subject)
-          or is_brooded(egg, now, errand.subject, after.nest))
-    }
-    :mend => after.nest.next_id > before.nest.next_id
-    :eat => after.father.belly_percent() > before.father.belly_percent()
-    :come | :watch => swims
-    :breathe => false
-  }
-}
-
-// If his belly has filled, this leaves out the flake that he was after.
-spec fn uneaten(before: Tank, after: Tank) -> [Flake] {
-  (flakes, meal) = (before.water.flakes, after.errand.subject)
-  has_eaten = after.father.belly_percent() > before.father.belly_percent()
-  if has_eaten and 0 <= meal < flakes.size { flakes[..meal] + flakes[meal + 1..] } else { flakes }
-}
-
+// The claims on this and on the other steps below aren't rules. They only help to prove `tick`.
 fn Tank.move_father(edit self, shelter: Shelter) {
-  claim @water.flakes == uneaten(old self, self)
-  claim @errand.job == old @next_errand().job
-  claim old @call is none or @nest.eggs == old @nest.eggs
-  claim if @errand.job == :come and old @call is some(call) {
-    @father == old @father.after_swimming(call.at)
-  }
+  claim tick_rules.breathing_comes_first(old self, self)
+  claim tick_rules.he_does_the_best_errand(old self, self)
+  claim tick_rules.he_answers_a_call(old self, self)
+  claim @water.flakes == tick_rules.uneaten(old self, self)
 
+  // He moves an egg only by catching it or tucking it in, and harms no bubble.
   claim @nest.eggs.size == old @nest.eggs.size
   claim every i, egg in old @nest.eggs {
     @nest.eggs[i] == egg
@@ -284,13 +190,8 @@ fn Tank.move_father(edit self, shelter: Shelter) {
       or is_tucked(egg, @nest.eggs[i], old @father.at, old @nest)
   }
 
-  claim @father.air < old @father.air or (@father.at.y == 0 and @father.air >= 12 * second)
-  claim old @father.needs_air() or carries_out(old self, self)
-  claim old @father.needs_air() or is_best_of(old @errands(), @errand, old @father.at)
+  claim old @call is none or @nest.eggs == old @nest.eggs
   claim every id, bubble in old @nest.bubbles { @nest.bubbles.get(id) == bubble }
-  claim if @errand.job == :watch and old @nest.carried() < mouthful {
-    every egg in old @nest.eggs { egg.loose_at() is none }
-  }
 
   @errand = @next_errand()
   if @errand.job == :breathe {
@@ -321,7 +222,7 @@ fn Tank.work(edit self) {
   proved require not @father.needs_air() and @father.at.reaches(@errand.at)
   proved require @errand.job == :watch or @waiting_at(@errand.job, @errand.subject) == @errand.at
   claim @father.air < old @father.air
-  claim @water.flakes == uneaten(old self, self)
+  claim @water.flakes == tick_rules.uneaten(old self, self)
 
   (subject, mouth) = (@errand.subject, @father.at)
   match @errand.job {
