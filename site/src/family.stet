@@ -1,4 +1,4 @@
-// The line of fathers, which is what's kept from one visit to the next.
+// The fathers so far, and the sons on offer. This is saved, as are the logbook and the shelter.
 import json { Json }
 import random
 import ./traits { Leaning, Traits, takes_after }
@@ -11,16 +11,18 @@ const names: List<Text> = [
   "Rumi", "Pepper", "Moss", "Juniper", "Tiko", "Sorrel", "Copper", "Nilo", "Ginger", "Wick",
 ]
 
+// A Fish is who a father or a son is. The body that swims in the tank is a Father.
 pub data Fish is Json { name: Text, traits: Traits }
+
 pub data Forebear is Json { fish: Fish, hatched: Int }
 pub data Brood is Json { hatched: Int, sons: List<Fish> }
 
-// Says which father is meant. Another generation or another line may repeat his name and traits.
+// A Sire is a Fish in his place in a line. Another generation or line may repeat his name and
+// traits.
 pub data Sire { line: Int, generation: Int, fish: Fish }
 
 // `brood` is none until the father's last egg has hatched or been lost. `line` counts the lines
-// that the keeper has given up. Another tab may have moved the line on or started a new one, so
-// each change names the father that it's about.
+// that the keeper has given up, and line.stet says why each change names its Sire.
 pub type Family {
   pub readonly forebears: List<Forebear> = [],
   pub readonly father: Fish,

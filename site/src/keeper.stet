@@ -1,8 +1,9 @@
 // The page's state, and all that the keeper can do to it.
 import router
 import storage
-import ./family { Brood, Family, Fish }
-import ./logbook { Entry, Logbook }
+import ./family { Brood, Fish }
+import ./line { saved_line }
+import ./logbook { Entry }
 import ./pose { Pose }
 import ./seeds { Seeds }
 import ./shelter { Flow, Plant, Shelter }
@@ -12,14 +13,13 @@ import ./tank { Tank }
 // A hidden tab gets no frames, so a longer gap than this counts as a pause.
 const longest_frame = 250.0
 
-live saved_family = storage.slot("family", Family(), on.outside_change: follow_family())
+live line = saved_line(on.news: follow_family())
 live saved_shelter = storage.slot("shelter", Shelter())
-live saved_logbook = storage.slot("logbook", Logbook())
-pub live family = @saved_family.value
+pub live family = @line.family
+pub live logbook = @line.logbook
 pub live shelter = @saved_shelter.value
-pub live logbook = @saved_logbook.value.in_line(@family.line)
 
-// The sire is the father in this tab's tank.
+// This says whose nest is in this tab's tank. Another tab may have moved the family on since.
 var sire = @family.sire()
 pub var tank = Tank(@sire.fish.traits, Seeds.fresh())
 pub var pose = Pose {}
@@ -71,31 +71,23 @@ pub fn tap(at: Point) { @tank.tap(at) }
 
 pub fn court() { @tank.court() }
 
-// Saving the family may bring news that another father has taken over this tank, or that its line
-// has been given up. So the entry is made before that, and written after it.
 fn record_brood() {
-  father = copy @sire
-  entry = Entry.of(@tank, father.fish, father.generation) else panic("the brood is over")
-  seed = Seeds.fresh()
-  @saved_family.change(it => it.record_brood(father, entry.hatched, seed))
-  if father.line == @family.line { @saved_logbook.change(it => it.add(entry, father.line)) }
+  entry = Entry.of(@tank, @sire) else panic("the brood is over")
+  @line.record_brood(@sire, entry, Seeds.fresh())
 }
 
 pub fn hand_over(son: Fish) {
-  father = copy @sire
-  @saved_family.change(it => it.hand_over(father, son))
+  @line.hand_over(@sire, son)
   follow_family()
 }
 
 pub fn try_again(given_up: Brood) {
-  father = copy @sire
-  @saved_family.change(it => it.try_again(father, given_up))
+  @line.try_again(@sire, given_up)
   follow_family()
 }
 
 pub fn start_new_line() {
-  @saved_family.change(it => it.start_new_line())
-  @saved_logbook.set(Logbook(line: @family.line))
+  @line.start_again()
   start_nest()
 }
 

@@ -1,6 +1,6 @@
 // The keeper's record of how each brood ended.
 import json { Json }
-import ./family { Fish }
+import ./family { Fish, Sire }
 import ./losses { Losses }
 import ./shelter { Shelter }
 import ./tank { Tank, clutch }
@@ -19,7 +19,7 @@ pub type Entry {
 
 pub Entry is Json
 
-pub fn Entry.of(tank: Tank, father: Fish, generation: Int) -> Entry? {
+pub fn Entry.of(tank: Tank, sire: Sire) -> Entry? {
   claim (result is none) == (tank.stage() != :finished)
 
   // Each lost egg is under its own reason and in its own place, and no other egg is under any.
@@ -32,8 +32,8 @@ pub fn Entry.of(tank: Tank, father: Fish, generation: Int) -> Entry? {
   if tank.stage() != :finished { return none }
   prove tank.nest.eggs.count(egg => egg.is_hatched()) + tank.nest.lost() == clutch
   Entry {
-    father,
-    generation,
+    father: sire.fish,
+    generation: sire.generation,
     hatched: tank.nest.census().hatched,
     losses: tank.losses(),
     shelter: tank.stints.longest() else panic("a brood takes at least a tick"),
@@ -61,12 +61,14 @@ pub Logbook is Json
 
 pub fn Logbook.new(line: Int = 0) -> Logbook { Logbook { line } }
 
-// The logbook is saved apart from the family, so it may be left over from a line that's been given
-// up. One from a later line is kept, since a family that can't be read starts its count again.
-pub fn Logbook.in_line(take self, line: Int) -> Logbook {
+// Says that the logbook's line has been given up (see line.stet). One from a later line isn't left
+// over, since a family that can't be read starts its count again.
+fn Logbook.is_left_over(self, line: Int) -> Bool { @line < line }
+
+pub fn Logbook.as_seen_from(take self, line: Int) -> Logbook {
   claim if @line < line { result.entries.is_empty() } else { result.entries == @entries }
 
-  if @line < line { Logbook(line: line) } else { Logbook { ..self, line } }
+  if @is_left_over(line) { Logbook(line: line) } else { self }
 }
 
 // An entry keeps its number as newer ones come, which tells it from any that's just like it.
@@ -83,10 +85,11 @@ pub fn Logbook.add(edit self, entry: Entry, line: Int) {
   }
 
   // The entry shows in its own line, and nothing that's here shows in any later one.
-  claim @in_line(line).entries == @entries
-  claim every later: Int { later <= line or @in_line(later).entries.is_empty() }
+  claim @as_seen_from(line).entries == @entries
+  claim every later: Int { later <= line or @as_seen_from(later).entries.is_empty() }
 
-  self = @in_line(line)
+  if @is_left_over(line) { self = Logbook() }
+  @line = line
   @entries.insert(0, entry)
   @entries.truncate(max_entries)
   @written += 1

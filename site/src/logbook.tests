@@ -11,7 +11,7 @@ test "an entry says how many hatched, what each reason cost, and how often he wa
   (seed, feeds, court_from, hatched, costs, while_hungry) =
     each((1, true, 0, 13, [5, 0, 9, 0, 3], 0), (1, false, 35, 3, [11, 0, 0, 16, 0], 27))
 
-  entry = Entry.of(raised_under_a_lily(seed, feeds: feeds, court_from: court_from), ember, 1)
+  entry = Entry.of(raised_under_a_lily(seed, feeds: feeds, court_from: court_from), Family().sire())
     else panic("the brood is over")
   expect entry.hatched == hatched and Reason.all.map(reason => entry.losses.cost(reason)) == costs
   expect entry.losses.while_hungry == while_hungry
@@ -20,7 +20,7 @@ test "an entry says how many hatched, what each reason cost, and how often he wa
 }
 
 test "an entry counts both of the reasons that tie" {
-  entry = Entry.of(raised_under_a_lily(3), ember, 1) else panic("the brood is over")
+  entry = Entry.of(raised_under_a_lily(3), Family().sire()) else panic("the brood is over")
   expect entry.hatched == 16
   expect Reason.all.map(reason => entry.losses.cost(reason)) == [6, 0, 2, 0, 6]
 }
@@ -28,12 +28,12 @@ test "an entry counts both of the reasons that tie" {
 test "a brood has no entry until its last egg has hatched or been lost" {
   var tank = embers_tank(1)
   while tank.stage() != :finished {
-    expect Entry.of(tank, ember, 1) is none
+    expect Entry.of(tank, Family().sire()) is none
     tank.court()
     tank.tick(Shelter())
   }
 
-  expect Entry.of(tank, ember, 1) is not none
+  expect Entry.of(tank, Family().sire()) is not none
 }
 
 // Makes an entry for a test of the logbook or the page. Each fall is a reason, and a distance from
@@ -72,9 +72,9 @@ test "two broods that end just alike get an entry each" {
 test "a logbook goes on under a family that couldn't be read, until the next new line" {
   var logbook = Logbook(line: 3)
   logbook.add(entry_of([]), 3)
-  expect logbook.in_line(0).entries.size == 1
+  expect logbook.as_seen_from(0).entries.size == 1
   logbook.add(entry_of([]), 0)
-  expect logbook.in_line(0).entries.size == 2 and logbook.in_line(1) == Logbook(line: 1)
+  expect logbook.as_seen_from(0).entries.size == 2 and logbook.as_seen_from(1) == Logbook(line: 1)
 }
 
 test "a saved entry whose eggs don't add up to thirty isn't read" {

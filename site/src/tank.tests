@@ -139,7 +139,7 @@ test "a brood in which none hatched still gets an entry" {
   for _ in 0..clutch { tank.nest.lay(Point { x: 490 * mm }) }
   tank.tick(Shelter())
   for _ in 0..20 * second { tank.nest.age_eggs(0) }
-  entry = Entry.of(tank, Family().father, 1) else panic("the brood is over")
+  entry = Entry.of(tank, Family().sire()) else panic("the brood is over")
   expect entry.hatched == 0 and entry.losses.cost(:missed) == 30
 }
 
