@@ -28,7 +28,7 @@ pub view LeafHandle(index: Int, leaf: Leaf) {
     keeper.slide_leaf(index, held.leaf_x + moved.round().to_int_clamped(-tank_width, tank_width))
   }
 
-  fn press(event: KeyEvent) {
+  fn press_key(event: KeyEvent) {
     match event.key {
       "ArrowLeft" | "ArrowDown" => keeper.slide_leaf(index, leaf.x - key_step)
       "ArrowRight" | "ArrowUp" => keeper.slide_leaf(index, leaf.x + key_step)
@@ -55,7 +55,7 @@ pub view LeafHandle(index: Int, leaf: Leaf) {
       on.pointermove={drag(event)}
       on.pointerup={@grip = none}
       on.pointercancel={@grip = none}
-      on.keydown={press(event)}
+      on.keydown={press_key(event)}
     ></div>
     <button
       class="plain"
