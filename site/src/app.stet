@@ -5,11 +5,12 @@ import ./keeper
 import ./logbook { Logbook }
 import ./seeds { RandomSeeds, Seeds }
 import ./views/controls { Controls }
+import ./views/description { Description }
 import ./views/egg_count { EggCount }
 import ./views/entries { Entries }
+import ./views/forebears { Forebears }
 import ./views/gauges { Gauges }
 import ./views/glass { Glass }
-import ./views/lineage { Description, Forebears }
 import ./views/mind { Mind }
 import ./views/prompt { Prompt }
 

@@ -29,6 +29,8 @@ pub table Shape | label: Str        | inner: Int | outer: Int {
 
 pub data Traits is Json { size: BubbleSize, site: Site, shape: Shape }
 
+pub fn Traits.habits(self) -> Text { "{@shape.label} {@site.label.lower_ascii()}" }
+
 pub type Leaning = smaller | same | larger
 
 table leaned(size: BubbleSize, leaning: Leaning) -> BubbleSize {

@@ -6,7 +6,6 @@ import ../losses { Losses, Reason }
 import ../shelter { Shelter }
 import ../space { mm }
 import ../tank { clutch }
-import ./lineage { habits }
 import ./sketch { Key, Sketch }
 
 pub view Entries() {
@@ -37,7 +36,7 @@ view EntryCard(entry: Entry, number: Int) {
       </h3>
       <b class="hatched">"{entry.hatched} of {clutch} hatched"</b>
     </header>
-    <p class="traits">"{traits.size.label} bubbles. {habits(traits)}."</p>
+    <p class="traits">"{traits.size.label} bubbles. {traits.habits()}."</p>
     <Sketch entry={entry}/>
     <Costs losses={entry.losses}/>
     if entry.losses.lesson() is some(lesson) { <p class="lesson">{lesson}</p> }

@@ -2,7 +2,7 @@
 import ../advice { advise, report }
 import ../family { Brood }
 import ../keeper
-import ./lineage { Sons }
+import ./sons { Sons }
 
 pub view Prompt() {
   <div class="prompt" tabindex="-1">
