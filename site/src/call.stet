@@ -3,7 +3,7 @@ import ./space { Point, mm, second, tank_depth, tank_width }
 
 pub const calling_time = 5 * second
 
-// The sand banks up a little above the bottom. This is how far down its edge is drawn, in
+// The sand banks up a little above the bottom. This is how far down `draw_sand` puts its edge, in
 // millimeters, at every 100 mm from the left glass.
 const sand_edge = [362, 360, 364, 369, 371, 368, 364, 361, 360, 364]
 

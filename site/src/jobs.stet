@@ -165,7 +165,7 @@ fn tuckings(nest: Nest) -> List<Errand> {
   })
 }
 
-// Nothing but air matters more than a bubble for an egg that has nowhere to go.
+// Only air and a call are more urgent than a bubble for an egg that has nowhere to go.
 fn repairs(nest: Nest, spot: Int) -> List<Errand> {
   missing = nest.size.raft - nest.bubbles.size
   if missing <= 0 { return [] }

@@ -1,4 +1,4 @@
-// The parts of the picture that the rules know nothing about.
+// The parts of the picture that the rules know nothing about, apart from the sand's edge.
 import browser
 import ./pen {
   Pen, air_height, depth, fade, fill_oval, lid_y, scatter, start_path, stroke_path, width,
@@ -57,6 +57,8 @@ fn draw_driftwood(pen: Pen) {
   pen.fill(Path2D(driftwood))
 }
 
+// A tap on the sand calls him to the bottom, so call.stet's `sand_edge` has to follow the curve of
+// the third path here. A test in tap_area.tests compares them.
 fn draw_sand(pen: Pen) {
   pen.fill_style = fade(pen, 315.0, depth, ["#4a6560", "#22353a"])
   pen.fill(Path2D("M150 380 C146 336 178 312 212 320 C246 326 262 352 262 380 Z"))

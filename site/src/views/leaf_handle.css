@@ -1,4 +1,13 @@
-.leaf { position: absolute; top: 12%; height: 16% }
+/* A leaf can be held this many millimeters above and below the surface, so a tap there isn't a call.
+   The picture is 530 mm high, and its top 100 are air. */
+.leaf {
+  --above: 36.4;
+  --below: 48.4;
+
+  position: absolute;
+  top: calc(100% * (100 - var(--above)) / 530);
+  height: calc(100% * (var(--above) + var(--below)) / 530);
+}
 
 /* Narrower leaves lie on top, so that none can hide a leaf of another kind. */
 .leaf-almond { z-index: 1 }
