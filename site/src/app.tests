@@ -1,11 +1,32 @@
 import test_tabs { becomes_true, css, wait }
 import ./helpers { family_after }
 import ./page_helpers {
-  bring_in_the_female, color_in_tank, egg_counts, flow_shown, gauge, open_tank, store_family,
+  bring_in_the_female, color_in_tank, egg_counts, father_shown, flow_shown, gauge, leaf_places,
+  open_tank, store_family,
 }
 import ./shelter { Plant }
 
 with test_tabs
+
+test "the first brood in README.md runs as it's shown" {
+  set_time_limit(600s)
+  tab = open_tank()
+  expect father_shown(tab) == ["Ember", "generation 1"]
+  for control in ["Add Lily pad", "Steady"] { tab.click(control) }
+  bring_in_the_female(tab)
+  expect gauge(tab, "Raft") == "50%"
+  while tab.count(css(".entry")) == 0 {
+    if tab.texts(css(".prompt p"))[0].starts_with("He's hungry") { tab.click("Feed him a pinch") }
+    wait(2s)
+  }
+
+  (hatched, lesson) = (egg_counts(tab)[4], tab.texts(css(".lesson"))[0])
+  expect 10 <= hatched <= 18
+  expect tab.texts(css(".prompt p")) == ["{hatched} of 30 eggs hatched. {lesson}"]
+  for control in ["Meet his sons", "Raise Saffron"] { tab.click(control) }
+  expect father_shown(tab) == ["Saffron", "generation 2"] and egg_counts(tab).sum() == 0
+  expect leaf_places(tab) == ["Lily pad 490"] and flow_shown(tab) == ["Steady"]
+}
 
 test "he starts building as soon as the page opens" {
   tab = open_tank()
