@@ -65,6 +65,7 @@ pub fn Logbook.new(line: Int = 0) -> Logbook { Logbook { line } }
 // over, since a family that can't be read starts its count again.
 fn Logbook.is_left_over(self, line: Int) -> Bool { @line < line }
 
+// Gives the logbook as it is, or an empty one if it's left over.
 pub fn Logbook.as_seen_from(take self, line: Int) -> Logbook {
   claim if @line < line { result.entries.is_empty() } else { result.entries == @entries }
 

@@ -32,8 +32,8 @@ pub fn Water.wears_bubbles(self) -> Bool {
   @staleness() > harmless_staleness
 }
 
-// The advice waits for staler water than the gauge does. A tank starts on Gentle, and any that's
-// left there comes to wear bubbles, so advice about that would crowd out all the rest for good.
+// The gauge warns as soon as the water wears bubbles, but the advice waits until it's staler than
+// Gentle leaves it. Every tank starts on Gentle, where that advice would crowd out the rest.
 pub fn Water.is_stale_enough_for_advice(self) -> Bool { @staleness() > settled_staleness(:gentle) }
 
 // With no leftovers, the water settles at this percentage.
